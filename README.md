@@ -1,0 +1,3 @@
+# Snow Tube Sampling Line
+
+A server that takes snow tube samples from hydrology crews over a line protocol.

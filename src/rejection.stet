@@ -1,0 +1,11 @@
+// Why a request was refused. The client gets "ERR", the case's name and its advice.
+pub table Rejection | advice: Str {
+  unknown           | "that isn't a command"
+  arguments         | "that command takes a different number of arguments"
+  course            | "a course's name is 1 to 64 of a-z, 0-9 and -"
+  date              | "a date is written as 2027-01-31"
+  points            | "a course has 1 to 1000 points"
+  conflict          | "that survey was opened with a different number of points"
+  full              | "the server has no room, so nothing was recorded"
+  down              | "it may not have been recorded, so send it again"
+}

@@ -1,0 +1,38 @@
+// The saved surveys, what each report does to them, and the rules that every change has to follow.
+import server/saved_state
+import server/store
+import ./rejection { Rejection }
+import ./survey { PointCount, Progress, Survey, SurveyId }
+
+pub type State { surveys: store.Table<SurveyId, Survey> = store.Table() }
+
+pub State is store.Tables
+
+pub const database = saved_state.Database<State>.new()
+
+pub State is saved_state.Stored {
+  fn rules(_before: State, _after: State, edit _tx: saved_state.Tx) {}
+}
+
+// Something that a crew tells the server about a survey.
+pub data Report { id: SurveyId, action: Action }
+
+pub type Action = open(PointCount)
+
+// What the crew is told about a report that was accepted.
+pub type Outcome = noted(Progress)
+
+// Sending a report twice does no harm, so a crew whose reply was lost can send it again.
+pub fn State.apply(edit self, report: Report) -> Outcome {
+  match report.action {
+    :open(count) => :noted(@open(report.id, count))
+  }
+}
+
+// Starts a survey, or joins one that another crew has started.
+fn State.open(edit self, id: SurveyId, count: PointCount) -> Progress {
+  if not @surveys.has(id) { @surveys.insert(id, Survey(count)) }
+  found = @surveys.get(id) else panic("the survey was just inserted")
+  if found.points.size != count { fail Rejection.conflict }
+  found.progress()
+}
