@@ -6,6 +6,9 @@ pub table Rejection | advice: Str {
   date              | "a date is written as 2027-01-31"
   points            | "a course has 1 to 1000 points"
   conflict          | "that survey was opened with a different number of points"
+  overlong          | "the core is longer than the snow is deep"
+  underweight       | "the weight is less than the tare"
+  overweight        | "that's more water than the snow is deep"
   full              | "the server has no room, so nothing was recorded"
   down              | "it may not have been recorded, so send it again"
 }

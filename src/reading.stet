@@ -1,0 +1,87 @@
+// What a crew measures with the tube at one point, and the arithmetic on it. It's all in integers.
+must not panic
+
+import server/store
+import ./rejection { Rejection }
+
+// These are far beyond any snowpack or tube, and are only here to keep the arithmetic in range.
+pub type Millimetres = Int where 0 <= it <= 100_000
+pub type Grams = Int where 0 <= it <= 1_000_000
+pub type SquareMillimetres = Int where 1 <= it <= 100_000
+
+// A depth of snow or of water, in tenths of a millimetre.
+pub type Tenths = Int where 0 <= it <= 1_000_000
+
+// A gram of water is 1,000 cubic millimetres, so it stands this many tenths deep on one square
+// millimetre.
+const tenths_per_gram = 10_000
+
+// The numbers as the crew sent them. `weight` is the tube with its core, and `tare` is the tube.
+pub data Measurements {
+  depth: Millimetres,
+  core: Millimetres,
+  weight: Grams,
+  tare: Grams,
+  cutter_area: SquareMillimetres,
+}
+
+// Measurements that are physically possible. The core may still be too short to use.
+pub type Reading { pub readonly measured: Measurements }
+  where measured.core <= measured.depth
+    and measured.tare <= measured.weight
+    and (measured.weight - measured.tare) * 1_000 <= measured.depth * measured.cutter_area
+
+pub Reading is store.Row, Equal
+
+pub fn Reading.new(measured: Measurements) -> Reading fails Rejection {
+  claim if succeeds { result.measured == measured }
+  claim succeeds
+    == (measured.core <= measured.depth
+      and 0 <= (measured.weight - measured.tare) * 1_000 <= measured.depth * measured.cutter_area)
+
+  if measured.core > measured.depth { fail Rejection.overlong }
+  if measured.weight < measured.tare { fail Rejection.underweight }
+
+  water_volume = (measured.weight - measured.tare) * 1_000
+  if water_volume > measured.depth * measured.cutter_area { fail Rejection.overweight }
+  Reading { measured }
+}
+
+// The shortest core that can be used in snow of this depth.
+pub fn Reading.shortest_valid_core(self) -> Millimetres {
+  claim 100 * (result - 1) < 90 * @measured.depth <= 100 * result
+
+  (9 * @measured.depth).ceil_div(10)
+}
+
+pub fn Reading.is_short(self) -> Bool {
+  claim result == (100 * @measured.core < 90 * @measured.depth)
+
+  @measured.core < @shortest_valid_core()
+}
+
+// The depth of water that the core would melt to.
+pub fn Reading.water(self) -> Tenths {
+  claim rounds_half_up(
+    (@measured.weight - @measured.tare) * 1_000 * 10,
+    @measured.cutter_area,
+    result,
+  )
+
+  // No point has more water than snow.
+  claim result <= 10 * @measured.depth
+
+  divide_half_up((@measured.weight - @measured.tare) * tenths_per_gram, @measured.cutter_area)
+}
+
+// Whether numerator / denominator is at most a half below `rounded`, and less than a half above it.
+pub spec fn rounds_half_up(numerator: Int, denominator: Int, rounded: Int) -> Bool {
+  (2 * rounded - 1) * denominator <= 2 * numerator < (2 * rounded + 1) * denominator
+}
+
+pub fn divide_half_up(numerator: Size, denominator: Size) -> Size {
+  proved require denominator > 0
+  claim rounds_half_up(numerator, denominator, result)
+
+  (2 * numerator + denominator) / (2 * denominator)
+}
