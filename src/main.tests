@@ -1,5 +1,5 @@
 // These tests run the real main on a simulated network, disk and clock.
-import server/scenarios { checkpoint, send_sigterm, write_bytes }
+import server/scenarios { checkpoint, close, send_sigterm, write_bytes }
 
 with scenarios
 
@@ -15,10 +15,55 @@ fn send(connection: Str, request: Str) -> Text {
 
 test "a second crew joins a survey, if it agrees on the number of points" {
   with_server(() => {
-    expect send("ann", "OPEN rose 2027-01-07 3") == "OK unsampled=1,2,3"
-    expect send("bo", "OPEN rose 2027-01-07 3") == "OK unsampled=1,2,3"
+    expect send("ann", "OPEN rose 2027-01-07 3") == "OK unsampled=1,2,3 resample=-"
+    expect send("bo", "OPEN rose 2027-01-07 3") == "OK unsampled=1,2,3 resample=-"
     expect send("bo", "OPEN rose 2027-01-07 2").starts_with("ERR conflict ")
-    expect send("bo", "OPEN rose 2027-02-07 2") == "OK unsampled=1,2"
+    expect send("bo", "OPEN rose 2027-02-07 2") == "OK unsampled=1,2 resample=-"
+  })
+}
+
+test "a short core is sent back at once, and stays on the list until a valid one arrives" {
+  with_server(() => {
+    _ = send("ann", "OPEN rose 2027-01-07 3")
+    expect send("ann", "SAMPLE rose 2027-01-07 2 1500 1349 2700 2250 1117")
+      == "RESAMPLE point=2 min_core_mm=1350"
+    expect send("bo", "SAMPLE rose 2027-01-07 1 1500 1420 2780 2250 1117")
+      == "OK unsampled=3 resample=2 point_water_mm=474.5"
+    expect send("ann", "SAMPLE rose 2027-01-07 2 1400 1200 2700 2250 1117")
+      == "RESAMPLE point=2 min_core_mm=1260"
+    expect send("ann", "SAMPLE rose 2027-01-07 2 1500 1350 2700 2250 1117")
+      == "OK unsampled=3 resample=- point_water_mm=402.9"
+  })
+}
+
+test "a valid sample can be sent again, but not replaced" {
+  with_server(() => {
+    _ = send("ann", "OPEN rose 2027-01-07 2")
+    first = "SAMPLE rose 2027-01-07 1 1500 1420 2780 2250 1117"
+    expect send("ann", first) == "OK unsampled=2 resample=- point_water_mm=474.5"
+    for core in [1421, 100] {
+      expect send("bo", "SAMPLE rose 2027-01-07 1 1500 {core} 2780 2250 1117")
+        .starts_with("ERR settled ")
+    }
+
+    expect send("ann", first) == "OK unsampled=2 resample=- point_water_mm=474.5"
+  })
+}
+
+test "a sample needs an open survey that has its point" {
+  with_server(() => {
+    _ = send("ann", "OPEN rose 2027-01-07 2")
+    expect send("ann", "SAMPLE rose 2027-01-08 1 0 0 2250 2250 1117").starts_with("ERR missing ")
+    expect send("ann", "SAMPLE rose 2027-01-07 3 0 0 2250 2250 1117").starts_with("ERR point ")
+  })
+}
+
+test "a line that's cut off by a lost connection isn't recorded" {
+  with_server(() => {
+    _ = send("ann", "OPEN rose 2027-01-07 2")
+    _ = write_bytes("ann", "SAMPLE rose 2027-01-07 1 1500 1420 2780 2250 1117", 1s)
+    close("ann")
+    expect send("bo", "OPEN rose 2027-01-07 2") == "OK unsampled=1,2 resample=-"
   })
 }
 

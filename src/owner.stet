@@ -5,8 +5,9 @@ import logging
 import tasks
 import server/mailbox
 import server/rules
+import ./protocol { Report }
 import ./rejection { Rejection }
-import ./state { database, Outcome, Report }
+import ./state { database, Outcome }
 
 pub type Answer = accepted(Outcome) | rejected(Rejection)
 

@@ -2,18 +2,35 @@
 must not panic
 
 import time
+import ./reading { Grams, Measurements, Millimetres, Reading, SquareMillimetres }
 import ./rejection { Rejection }
-import ./state { Report }
-import ./survey { CourseName, PointCount, SurveyId }
+import ./survey { CourseName, PointCount, PointNumber, SurveyId }
 
 pub type Request = report(Report)
+
+// Something that a crew tells the server about a survey.
+pub data Report { id: SurveyId, action: Action }
+
+pub type Action = open(PointCount) | sample(PointNumber, Reading)
 
 pub fn parse(line: [u8]) -> Request fails Rejection {
   text = line.utf8() else fail Rejection.unknown
   match text.words().list()[..] {
     ["OPEN", course, date, count] =>
       :report(Report { id: parse_id(course, date), action: :open(parse_count(count)) })
-    ["OPEN", ..] => fail Rejection.arguments
+    ["SAMPLE", course, date, point, depth, core, weight, tare, area] => {
+      (id, number) = (parse_id(course, date), parse_point(point))
+      measured = Measurements {
+        depth: parse_length(depth),
+        core: parse_length(core),
+        weight: parse_weight(weight),
+        tare: parse_weight(tare),
+        cutter_area: parse_area(area),
+      }
+
+      :report(Report { id, action: :sample(number, Reading(measured)) })
+    }
+    ["OPEN" | "SAMPLE", ..] => fail Rejection.arguments
     else => fail Rejection.unknown
   }
 }
@@ -27,6 +44,22 @@ fn parse_id(course: Str, date: Str) -> SurveyId {
 
 fn parse_count(word: Str) -> PointCount {
   PointCount.of(parse_number(word, :points)) else fail Rejection.points
+}
+
+fn parse_point(word: Str) -> PointNumber {
+  PointNumber.of(parse_number(word, :point)) else fail Rejection.point
+}
+
+fn parse_length(word: Str) -> Millimetres {
+  Millimetres.of(parse_number(word, :length)) else fail Rejection.length
+}
+
+fn parse_weight(word: Str) -> Grams {
+  Grams.of(parse_number(word, :weight)) else fail Rejection.weight
+}
+
+fn parse_area(word: Str) -> SquareMillimetres {
+  SquareMillimetres.of(parse_number(word, :area)) else fail Rejection.area
 }
 
 fn parse_number(word: Str, otherwise: Rejection) -> Int {

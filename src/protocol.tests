@@ -29,3 +29,26 @@ test "OPEN says which argument is wrong" {
   expect rejection_of("OPEN {"a".repeat(64)} 2027-01-07 3") == "accepted"
   expect rejection_of("OPEN {"a".repeat(65)} 2027-01-07 3") == "course"
 }
+
+test "SAMPLE says which argument is wrong" {
+  for (numbers, expected) in [
+    ("1 1500 1420 2780 2250 1117", "accepted"),
+    ("1000 100000 100000 1000000 1000000 100000", "accepted"),
+    ("1 0 0 0 0 1", "accepted"),
+    ("1 1500 1420 2780 2250", "arguments"),
+    ("0 1500 1420 2780 2250 1117", "point"),
+    ("1001 1500 1420 2780 2250 1117", "point"),
+    ("1 150.0 1420 2780 2250 1117", "length"),
+    ("1 100001 1420 2780 2250 1117", "length"),
+    ("1 1500 -1 2780 2250 1117", "length"),
+    ("1 1500 1420 1000001 2250 1117", "weight"),
+    ("1 1500 1420 2780 x 1117", "weight"),
+    ("1 1500 1420 2780 2250 0", "area"),
+    ("1 1500 1420 2780 2250 100001", "area"),
+    ("1 1000 1500 2780 2250 1117", "overlong"),
+    ("1 1500 1420 2250 2780 1117", "underweight"),
+    ("1 1500 1420 27800 2250 1117", "overweight"),
+  ] {
+    expect rejection_of("SAMPLE rose 2027-01-07 {numbers}") == expected
+  }
+}

@@ -5,6 +5,12 @@ pub table Rejection | advice: Str {
   course            | "a course's name is 1 to 64 of a-z, 0-9 and -"
   date              | "a date is written as 2027-01-31"
   points            | "a course has 1 to 1000 points"
+  point             | "that survey has no such point"
+  length            | "a depth or a core is 0 to 100000 whole millimetres"
+  weight            | "a weight or a tare is 0 to 1000000 whole grams"
+  area              | "a cutter's area is 1 to 100000 whole square millimetres"
+  missing           | "that survey hasn't been opened"
+  settled           | "that point already has a valid sample"
   conflict          | "that survey was opened with a different number of points"
   overlong          | "the core is longer than the snow is deep"
   underweight       | "the weight is less than the tare"

@@ -1,8 +1,10 @@
 // The saved surveys, what each report does to them, and the rules that every change has to follow.
 import server/saved_state
 import server/store
+import ./protocol { Report }
+import ./reading
 import ./rejection { Rejection }
-import ./survey { PointCount, Progress, Survey, SurveyId }
+import ./survey { PointCount, PointNumber, Progress, Survey, SurveyId }
 
 pub type State { surveys: store.Table<SurveyId, Survey> = store.Table() }
 
@@ -14,18 +16,23 @@ pub State is saved_state.Stored {
   fn rules(_before: State, _after: State, edit _tx: saved_state.Tx) {}
 }
 
-// Something that a crew tells the server about a survey.
-pub data Report { id: SurveyId, action: Action }
-
-pub type Action = open(PointCount)
-
 // What the crew is told about a report that was accepted.
-pub type Outcome = noted(Progress)
+pub type Outcome =
+  | noted(Progress)
+  | sampled(water: reading.Tenths, progress: Progress)
+  | resample(point: PointNumber, shortest_core: reading.Millimetres)
 
 // Sending a report twice does no harm, so a crew whose reply was lost can send it again.
 pub fn State.apply(edit self, report: Report) -> Outcome {
   match report.action {
     :open(count) => :noted(@open(report.id, count))
+    :sample(number, sampled) => {
+      edit found = @surveys.get_to_edit(report.id) else fail Rejection.missing
+      match found.sample(number, sampled) {
+        :valid => :sampled(sampled.water(), found.progress())
+        :resample => :resample(number, sampled.shortest_valid_core())
+      }
+    }
   }
 }
 

@@ -4,10 +4,13 @@ must not panic
 
 import time
 import server/store
+import ./reading { Reading }
+import ./rejection { Rejection }
 
 pub const max_points = 1_000
 
 pub type PointCount = Int where 1 <= it <= max_points
+pub type PointNumber = Int where 1 <= it <= max_points
 
 // Only lower case is allowed, so that two crews can't split a course by how they spell it.
 pub type CourseName = Text where is_course_name(it)
@@ -19,9 +22,16 @@ fn is_course_name(text: Str) -> Bool {
 pub data SurveyId { course: CourseName, date: time.Date }
 pub SurveyId is Ordered
 
-pub type Point = unsampled
+pub type Point = unsampled | needs_resample | valid(Reading)
+
+// A settled point needs nothing more from the crew, and never changes again.
+pub fn Point.is_settled(self) -> Bool { self is :valid(_) }
 
 pub type Survey { pub readonly points: List<Point> } where 1 <= points.size <= max_points
+  // **Short cores.** No survey holds a core that's under 90% of its depth, so none can be averaged.
+  claim every point in @points {
+    if point is :valid(kept) { 100 * kept.measured.core >= 90 * kept.measured.depth }
+  }
 
 pub Survey is store.Row, Equal
 
@@ -31,10 +41,55 @@ pub fn Survey.new(count: PointCount) -> Survey {
   Survey { points: List.filled(count, Point.unsampled) }
 }
 
-// What a survey still needs, by the numbers of its points, which count from 1.
-pub type Progress = open(unsampled: List<Int>)
+pub type Verdict = valid | resample
 
-pub fn Survey.progress(self) -> Progress { :open(@numbers_where(point => point is :unsampled)) }
+pub fn Survey.sample(edit self, number: PointNumber, sampled: Reading) -> Verdict fails Rejection {
+  spec is_short = 100 * sampled.measured.core < 90 * sampled.measured.depth
+  spec point = if is_short { Point.needs_resample } else { Point.valid(sampled) }
+
+  claim if succeeds { (result is :resample) == is_short }
+  claim succeeds == (old self).allows(number, point)
+  claim if succeeds { @is_changed_only_at(old self, number, point) }
+  claim if fails { self == old self }
+
+  if sampled.is_short() {
+    @set(number, :needs_resample)
+    :resample
+  } else {
+    @set(number, :valid(sampled))
+    :valid
+  }
+}
+
+// Setting a point to what it already is succeeds, so that a report can be sent twice.
+fn Survey.set(edit self, number: PointNumber, point: Point) fails Rejection {
+  proved require if point is :valid(kept) { not kept.is_short() }
+
+  current = @points.get(number - 1) else fail Rejection.point
+  if current.is_settled() and current != point { fail Rejection.settled }
+  @points[number - 1] = point
+}
+
+spec fn Survey.allows(self, number: Int, point: Point) -> Bool {
+  @points.get(number - 1) is some(current)
+    and (current is :unsampled | :needs_resample or current == point)
+}
+
+spec fn Survey.is_changed_only_at(self, before: Survey, number: Int, point: Point) -> Bool {
+  @points.size == before.points.size and every index, now in @points {
+    now == if index == number - 1 { point } else { before.points[index] }
+  }
+}
+
+// What a survey still needs, by the numbers of its points, which count from 1.
+pub type Progress = open(unsampled: List<Int>, to_resample: List<Int>)
+
+pub fn Survey.progress(self) -> Progress {
+  :open(
+    @numbers_where(point => point is :unsampled),
+    @numbers_where(point => point is :needs_resample),
+  )
+}
 
 fn Survey.numbers_where(self, test: fn(Point) -> Bool) -> List<Int> {
   var numbers = List<Int>()
