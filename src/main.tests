@@ -36,6 +36,29 @@ test "a short core is sent back at once, and stays on the list until a valid one
   })
 }
 
+test "a course completes with its last valid sample, and its short cores aren't averaged" {
+  with_server(() => {
+    _ = send("ann", "OPEN rose 2027-01-07 2")
+    _ = send("ann", "SAMPLE rose 2027-01-07 2 9000 100 2300 2250 1117")
+    expect send("ann", "SAMPLE rose 2027-01-07 1 1500 1420 2780 2250 1117")
+      == "OK unsampled=- resample=2 point_water_mm=474.5"
+
+    // This crew has another tube.
+    results = "COMPLETE depth_mm=1450.5 water_mm=437.3 density_kg_m3=301 valid=2"
+    expect send("bo", "SAMPLE rose 2027-01-07 2 1401 1300 2700 1500 3000")
+      == "{results} point_water_mm=400.0"
+    expect send("ann", "OPEN rose 2027-01-07 2") == results
+  })
+}
+
+test "a course with no snow has no density" {
+  with_server(() => {
+    _ = send("ann", "OPEN rose 2027-05-01 1")
+    expect send("ann", "SAMPLE rose 2027-05-01 1 0 0 2250 2250 1117")
+      == "COMPLETE depth_mm=0.0 water_mm=0.0 density_kg_m3=- valid=1 point_water_mm=0.0"
+  })
+}
+
 test "a valid sample can be sent again, but not replaced" {
   with_server(() => {
     _ = send("ann", "OPEN rose 2027-01-07 2")

@@ -2,7 +2,7 @@
 import ./reading { Tenths }
 import ./rejection { Rejection }
 import ./state { Outcome }
-import ./survey { Progress }
+import ./survey { Progress, Summary }
 
 pub fn of_outcome(outcome: Outcome) -> Text {
   match outcome {
@@ -16,7 +16,17 @@ fn of_progress(progress: Progress) -> Text {
   match progress {
     :open(unsampled, to_resample) =>
       "OK unsampled={point_list(unsampled)} resample={point_list(to_resample)}"
+    :complete(summary) => "COMPLETE {of_summary(summary)}"
   }
+}
+
+// A figure that doesn't exist is a dash, so that it can't be taken for zero.
+fn of_summary(summary: Summary) -> Text {
+  counts = "valid={summary.valid}"
+  averages = summary.averages else return "depth_mm=- water_mm=- density_kg_m3=- {counts}"
+  (depth, water) = (millimetres(averages.depth), millimetres(averages.water))
+  density: Text = if averages.density is some(known) { "{known}" } else { "-" }
+  "depth_mm={depth} water_mm={water} density_kg_m3={density} {counts}"
 }
 
 pub fn of_rejection(reason: Rejection) -> Text { "ERR {reason.name} {reason.advice}" }

@@ -4,6 +4,7 @@ must not panic
 
 import time
 import server/store
+import ./averages { Averages }
 import ./reading { Reading }
 import ./rejection { Rejection }
 
@@ -81,14 +82,48 @@ spec fn Survey.is_changed_only_at(self, before: Survey, number: Int, point: Poin
   }
 }
 
-// What a survey still needs, by the numbers of its points, which count from 1.
-pub type Progress = open(unsampled: List<Int>, to_resample: List<Int>)
+// A survey's results, or else what it still needs. Points are numbered from 1.
+pub type Progress = open(unsampled: List<Int>, to_resample: List<Int>) | complete(Summary)
+
+pub data Summary { valid: Size, averages: Averages? }
+
+pub fn Survey.is_complete(self) -> Bool {
+  // **Completion.** No point is left unsampled, and no resample is still owed.
+  claim result == not @points.any(point => point is :unsampled | :needs_resample)
+
+  @points.all(point => point.is_settled())
+}
 
 pub fn Survey.progress(self) -> Progress {
+  claim (result is :complete(_)) == @is_complete()
+  claim if result is :complete(summary) { summary == @summary() }
+
+  if @is_complete() { return :complete(@summary()) }
   :open(
     @numbers_where(point => point is :unsampled),
     @numbers_where(point => point is :needs_resample),
   )
+}
+
+fn Survey.summary(self) -> Summary {
+  claim result.valid == @points.count(point => point is :valid(_))
+  claim result.averages == averages.of(@valid_readings())
+
+  readings = @valid_readings()
+  Summary { valid: readings.size, averages: averages.of(readings) }
+}
+
+fn Survey.valid_readings(self) -> List<Reading> {
+  claim result.size == @points.count(point => point is :valid(_))
+  claim every kept in result { @points.has(:valid(kept)) and not kept.is_short() }
+
+  // Each valid point counts once.
+  claim result.sum(kept => kept.water())
+    == @points.sum(point => if point is :valid(kept) { kept.water() } else { 0 })
+  claim result.sum(kept => kept.measured.depth)
+    == @points.sum(point => if point is :valid(kept) { kept.measured.depth } else { 0 })
+
+  @points.filter_map(point => if point is :valid(kept) { kept } else { none })
 }
 
 fn Survey.numbers_where(self, test: fn(Point) -> Bool) -> List<Int> {
