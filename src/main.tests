@@ -44,7 +44,7 @@ test "a course completes with its last valid sample, and its short cores aren't 
       == "OK unsampled=- resample=2 point_water_mm=474.5"
 
     // This crew has another tube.
-    results = "COMPLETE depth_mm=1450.5 water_mm=437.3 density_kg_m3=301 valid=2"
+    results = "COMPLETE depth_mm=1450.5 water_mm=437.3 density_kg_m3=301 valid=2 lost=0"
     expect send("bo", "SAMPLE rose 2027-01-07 2 1401 1300 2700 1500 3000")
       == "{results} point_water_mm=400.0"
     expect send("ann", "OPEN rose 2027-01-07 2") == results
@@ -55,7 +55,34 @@ test "a course with no snow has no density" {
   with_server(() => {
     _ = send("ann", "OPEN rose 2027-05-01 1")
     expect send("ann", "SAMPLE rose 2027-05-01 1 0 0 2250 2250 1117")
-      == "COMPLETE depth_mm=0.0 water_mm=0.0 density_kg_m3=- valid=1 point_water_mm=0.0"
+      == "COMPLETE depth_mm=0.0 water_mm=0.0 density_kg_m3=- valid=1 lost=0 point_water_mm=0.0"
+  })
+}
+
+test "marking a point lost ends its resample, and leaves it out of the averages" {
+  with_server(() => {
+    _ = send("ann", "OPEN rose 2027-01-07 2")
+    _ = send("ann", "SAMPLE rose 2027-01-07 1 1500 1420 2780 2250 1117")
+    _ = send("ann", "SAMPLE rose 2027-01-07 2 9000 100 2300 2250 1117")
+    expect send("ann", "LOST rose 2027-01-07 1").starts_with("ERR settled ")
+    expect send("ann", "LOST rose 2027-01-07 2")
+      == "COMPLETE depth_mm=1500.0 water_mm=474.5 density_kg_m3=316 valid=1 lost=1"
+  })
+}
+
+test "a lost point stays lost, and a course with no valid point has no averages" {
+  with_server(() => {
+    expect send("ann", "LOST rose 2027-01-07 1").starts_with("ERR missing ")
+    _ = send("ann", "OPEN rose 2027-01-07 2")
+    for _ in 0..2 {
+      expect send("ann", "LOST rose 2027-01-07 1") == "OK unsampled=2 resample=-"
+    }
+
+    expect send("bo", "SAMPLE rose 2027-01-07 1 0 0 2250 2250 1117").starts_with("ERR settled ")
+    expect send("ann", "LOST rose 2027-01-07 3").starts_with("ERR point ")
+    expect send("ann", "LOST rose 2027-01-07").starts_with("ERR arguments ")
+    expect send("ann", "LOST rose 2027-01-07 2")
+      == "COMPLETE depth_mm=- water_mm=- density_kg_m3=- valid=0 lost=2"
   })
 }
 

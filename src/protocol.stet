@@ -11,7 +11,7 @@ pub type Request = report(Report)
 // Something that a crew tells the server about a survey.
 pub data Report { id: SurveyId, action: Action }
 
-pub type Action = open(PointCount) | sample(PointNumber, Reading)
+pub type Action = open(PointCount) | sample(PointNumber, Reading) | mark_lost(PointNumber)
 
 pub fn parse(line: [u8]) -> Request fails Rejection {
   text = line.utf8() else fail Rejection.unknown
@@ -30,7 +30,9 @@ pub fn parse(line: [u8]) -> Request fails Rejection {
 
       :report(Report { id, action: :sample(number, Reading(measured)) })
     }
-    ["OPEN" | "SAMPLE", ..] => fail Rejection.arguments
+    ["LOST", course, date, point] =>
+      :report(Report { id: parse_id(course, date), action: :mark_lost(parse_point(point)) })
+    ["OPEN" | "SAMPLE" | "LOST", ..] => fail Rejection.arguments
     else => fail Rejection.unknown
   }
 }

@@ -10,7 +10,7 @@ pub table Rejection | advice: Str {
   weight            | "a weight or a tare is 0 to 1000000 whole grams"
   area              | "a cutter's area is 1 to 100000 whole square millimetres"
   missing           | "that survey hasn't been opened"
-  settled           | "that point already has a valid sample"
+  settled           | "that point already has a valid sample, or is lost"
   conflict          | "that survey was opened with a different number of points"
   overlong          | "the core is longer than the snow is deep"
   underweight       | "the weight is less than the tare"

@@ -22,7 +22,7 @@ fn of_progress(progress: Progress) -> Text {
 
 // A figure that doesn't exist is a dash, so that it can't be taken for zero.
 fn of_summary(summary: Summary) -> Text {
-  counts = "valid={summary.valid}"
+  counts = "valid={summary.valid} lost={summary.lost}"
   averages = summary.averages else return "depth_mm=- water_mm=- density_kg_m3=- {counts}"
   (depth, water) = (millimetres(averages.depth), millimetres(averages.water))
   density: Text = if averages.density is some(known) { "{known}" } else { "-" }

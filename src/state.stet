@@ -33,6 +33,11 @@ pub fn State.apply(edit self, report: Report) -> Outcome {
         :resample => :resample(number, sampled.shortest_valid_core())
       }
     }
+    :mark_lost(number) => {
+      edit found = @surveys.get_to_edit(report.id) else fail Rejection.missing
+      found.mark_lost(number)
+      :noted(found.progress())
+    }
   }
 }
 

@@ -23,10 +23,10 @@ fn is_course_name(text: Str) -> Bool {
 pub data SurveyId { course: CourseName, date: time.Date }
 pub SurveyId is Ordered
 
-pub type Point = unsampled | needs_resample | valid(Reading)
+pub type Point = unsampled | needs_resample | valid(Reading) | lost
 
 // A settled point needs nothing more from the crew, and never changes again.
-pub fn Point.is_settled(self) -> Bool { self is :valid(_) }
+pub fn Point.is_settled(self) -> Bool { self is :valid(_) | :lost }
 
 pub type Survey { pub readonly points: List<Point> } where 1 <= points.size <= max_points
   // **Short cores.** No survey holds a core that's under 90% of its depth, so none can be averaged.
@@ -62,6 +62,14 @@ pub fn Survey.sample(edit self, number: PointNumber, sampled: Reading) -> Verdic
   }
 }
 
+pub fn Survey.mark_lost(edit self, number: PointNumber) fails Rejection {
+  claim succeeds == (old self).allows(number, :lost)
+  claim if succeeds { @is_changed_only_at(old self, number, :lost) }
+  claim if fails { self == old self }
+
+  @set(number, :lost)
+}
+
 // Setting a point to what it already is succeeds, so that a report can be sent twice.
 fn Survey.set(edit self, number: PointNumber, point: Point) fails Rejection {
   proved require if point is :valid(kept) { not kept.is_short() }
@@ -85,7 +93,7 @@ spec fn Survey.is_changed_only_at(self, before: Survey, number: Int, point: Poin
 // A survey's results, or else what it still needs. Points are numbered from 1.
 pub type Progress = open(unsampled: List<Int>, to_resample: List<Int>) | complete(Summary)
 
-pub data Summary { valid: Size, averages: Averages? }
+pub data Summary { valid: Size, lost: Size, averages: Averages? }
 
 pub fn Survey.is_complete(self) -> Bool {
   // **Completion.** No point is left unsampled, and no resample is still owed.
@@ -107,10 +115,12 @@ pub fn Survey.progress(self) -> Progress {
 
 fn Survey.summary(self) -> Summary {
   claim result.valid == @points.count(point => point is :valid(_))
+  claim result.lost == @points.count(point => point is :lost)
   claim result.averages == averages.of(@valid_readings())
 
   readings = @valid_readings()
-  Summary { valid: readings.size, averages: averages.of(readings) }
+  lost = @points.count(point => point is :lost)
+  Summary { valid: readings.size, lost, averages: averages.of(readings) }
 }
 
 fn Survey.valid_readings(self) -> List<Reading> {
