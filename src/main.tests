@@ -108,6 +108,41 @@ test "a sample needs an open survey that has its point" {
   })
 }
 
+test "STATUS says what a survey still needs, and then its results" {
+  with_server(() => {
+    expect send("bo", "STATUS rose 2027-01-07").starts_with("ERR missing ")
+    _ = send("ann", "OPEN rose 2027-01-07 2")
+    _ = send("ann", "SAMPLE rose 2027-01-07 2 9000 100 2300 2250 1117")
+    expect send("bo", "STATUS rose 2027-01-07") == "OK unsampled=1 resample=2"
+    _ = send("ann", "SAMPLE rose 2027-01-07 1 1500 1420 2780 2250 1117")
+    last_reply = send("ann", "LOST rose 2027-01-07 2")
+    expect send("bo", "STATUS rose 2027-01-07") == last_reply
+  })
+}
+
+test "the office gets each finished course once, in the order that they finished" {
+  with_server(() => {
+    for name in ["alta", "rose", "utah"] { _ = send("ann", "OPEN {name} 2027-01-07 1") }
+    _ = send("ann", "SAMPLE utah 2027-01-07 1 9000 100 2300 2250 1117")
+    expect send("office", "FINISHED 0") == "OK count=0"
+
+    for _ in 0..2 {
+      _ = send("ann", "SAMPLE rose 2027-01-07 1 1500 1420 2780 2250 1117")
+    }
+
+    _ = send("ann", "LOST alta 2027-01-07 1")
+    rose = "number=1 course=rose date=2027-01-07 depth_mm=1500.0 water_mm=474.5 density_kg_m3=316 valid=1 lost=0"
+    alta =
+      "number=2 course=alta date=2027-01-07 depth_mm=- water_mm=- density_kg_m3=- valid=0 lost=1"
+    expect send("office", "FINISHED 0") == "OK count=2\n{rose}\n{alta}"
+    expect send("office", "FINISHED 1") == "OK count=1\n{alta}"
+    expect send("office", "FINISHED 2") == "OK count=0"
+    for cursor in ["3", "-1", "x"] {
+      expect send("office", "FINISHED {cursor}").starts_with("ERR cursor ")
+    }
+  })
+}
+
 test "a line that's cut off by a lost connection isn't recorded" {
   with_server(() => {
     _ = send("ann", "OPEN rose 2027-01-07 2")

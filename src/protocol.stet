@@ -6,7 +6,7 @@ import ./reading { Grams, Measurements, Millimetres, Reading, SquareMillimetres 
 import ./rejection { Rejection }
 import ./survey { CourseName, PointCount, PointNumber, SurveyId }
 
-pub type Request = report(Report)
+pub type Request = report(Report) | status(SurveyId) | finished(after: Size)
 
 // Something that a crew tells the server about a survey.
 pub data Report { id: SurveyId, action: Action }
@@ -32,7 +32,9 @@ pub fn parse(line: [u8]) -> Request fails Rejection {
     }
     ["LOST", course, date, point] =>
       :report(Report { id: parse_id(course, date), action: :mark_lost(parse_point(point)) })
-    ["OPEN" | "SAMPLE" | "LOST", ..] => fail Rejection.arguments
+    ["STATUS", course, date] => :status(parse_id(course, date))
+    ["FINISHED", after] => :finished(parse_cursor(after))
+    ["OPEN" | "SAMPLE" | "LOST" | "STATUS" | "FINISHED", ..] => fail Rejection.arguments
     else => fail Rejection.unknown
   }
 }
@@ -62,6 +64,10 @@ fn parse_weight(word: Str) -> Grams {
 
 fn parse_area(word: Str) -> SquareMillimetres {
   SquareMillimetres.of(parse_number(word, :area)) else fail Rejection.area
+}
+
+fn parse_cursor(word: Str) -> Size {
+  Size.of(parse_number(word, :cursor)) else fail Rejection.cursor
 }
 
 fn parse_number(word: Str, otherwise: Rejection) -> Int {

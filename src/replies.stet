@@ -1,7 +1,7 @@
 // The words of each reply. A reply's first word says what kind it is, and the rest is NAME=VALUE.
 import ./reading { Tenths }
 import ./rejection { Rejection }
-import ./state { Outcome }
+import ./state { Finished, Outcome }
 import ./survey { Progress, Summary }
 
 pub fn of_outcome(outcome: Outcome) -> Text {
@@ -12,12 +12,22 @@ pub fn of_outcome(outcome: Outcome) -> Text {
   }
 }
 
-fn of_progress(progress: Progress) -> Text {
+pub fn of_progress(progress: Progress) -> Text {
   match progress {
     :open(unsampled, to_resample) =>
       "OK unsampled={point_list(unsampled)} resample={point_list(to_resample)}"
     :complete(summary) => "COMPLETE {of_summary(summary)}"
   }
+}
+
+// This is the only reply with more than one line. Its first says how many follow.
+pub fn of_finished(page: [Finished]) -> Text {
+  var reply = "OK count={page.size}"
+  for Finished { number, id, summary } in page {
+    reply.add("\nnumber={number} course={id.course} date={id.date} {of_summary(summary)}")
+  }
+
+  reply
 }
 
 // A figure that doesn't exist is a dash, so that it can't be taken for zero.

@@ -4,9 +4,17 @@ import server/store
 import ./protocol { Report }
 import ./reading
 import ./rejection { Rejection }
-import ./survey { PointCount, PointNumber, Progress, Survey, SurveyId }
+import ./survey { PointCount, PointNumber, Progress, Summary, Survey, SurveyId }
 
-pub type State { surveys: store.Table<SurveyId, Survey> = store.Table() }
+const page_size = 100
+
+pub type State {
+  surveys: store.Table<SurveyId, Survey> = store.Table(),
+
+  // The complete surveys, numbered from 1 in the order that they finished. The office pulls by that
+  // number, so it can't miss a survey that's reported late with an earlier date.
+  finished: store.Table<Int, SurveyId> = store.Table(),
+}
 
 pub State is store.Tables
 
@@ -16,6 +24,8 @@ pub State is saved_state.Stored {
   fn rules(_before: State, _after: State, edit _tx: saved_state.Tx) {}
 }
 
+// ## Reports
+
 // What the crew is told about a report that was accepted.
 pub type Outcome =
   | noted(Progress)
@@ -24,6 +34,16 @@ pub type Outcome =
 
 // Sending a report twice does no harm, so a crew whose reply was lost can send it again.
 pub fn State.apply(edit self, report: Report) -> Outcome {
+  was_complete = @is_complete(report.id)
+  outcome = @act_on(report)
+  if @is_complete(report.id) and not was_complete {
+    @finished.insert(@finished.size() + 1, report.id)
+  }
+
+  outcome
+}
+
+fn State.act_on(edit self, report: Report) -> Outcome {
   match report.action {
     :open(count) => :noted(@open(report.id, count))
     :sample(number, sampled) => {
@@ -47,4 +67,28 @@ fn State.open(edit self, id: SurveyId, count: PointCount) -> Progress {
   found = @surveys.get(id) else panic("the survey was just inserted")
   if found.points.size != count { fail Rejection.conflict }
   found.progress()
+}
+
+// ## Queries
+
+fn State.is_complete(self, id: SurveyId) -> Bool {
+  @surveys.get(id) is some(found) and found.is_complete()
+}
+
+pub fn State.progress(self, id: SurveyId) -> Progress {
+  found = @surveys.get(id) else fail Rejection.missing
+  found.progress()
+}
+
+pub data Finished { number: Int, id: SurveyId, summary: Summary }
+
+// Returns the next page of finished surveys, which is empty once the caller has them all.
+pub fn State.finished_after(self, cursor: Size) -> List<Finished> {
+  // An office that's ahead of this server would skip surveys without knowing it.
+  if cursor > @finished.size() { fail Rejection.cursor }
+
+  @finished.all().after(cursor).limit(page_size).to_list().map(((number, id)) => {
+    :complete(summary) = @progress(id) else panic("only complete surveys are listed")
+    Finished { number, id, summary }
+  })
 }

@@ -4,6 +4,7 @@ import server/listener
 import ./owner
 import ./protocol
 import ./replies
+import ./state { database }
 
 const max_line_size = 1_024
 
@@ -28,9 +29,12 @@ pub fn handle_connection(edit connection: listener.Connection) {
   }
 }
 
+// A query reads what the owner has saved so far, so it needn't wait in line behind the reports.
 fn respond(line: [u8]) -> Text {
   match protocol.parse(line) {
     :report(report) => replies.of_outcome(owner.submit(report))
+    :status(id) => replies.of_progress(database.state().progress(id))
+    :finished(after) => replies.of_finished(database.state().finished_after(after))
   }
 }
 
