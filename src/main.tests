@@ -1,5 +1,5 @@
 // These tests run the real main on a simulated network, disk and clock.
-import server/scenarios { checkpoint, close, send_sigterm, write_bytes }
+import server/scenarios { checkpoint, close, send_sigterm, start, write_bytes }
 
 with scenarios
 
@@ -140,6 +140,28 @@ test "the office gets each finished course once, in the order that they finished
     for cursor in ["3", "-1", "x"] {
       expect send("office", "FINISHED {cursor}").starts_with("ERR cursor ")
     }
+  })
+}
+
+test "each resample request is logged, and each completed course is logged once" {
+  with_server(() => {
+    _ = send("ann", "OPEN rose 2027-01-07 1")
+    since = checkpoint()
+    _ = send("ann", "SAMPLE rose 2027-01-07 1 9000 100 2300 2250 1117")
+    for _ in 0..2 {
+      _ = send("ann", "SAMPLE rose 2027-01-07 1 1500 1420 2780 2250 1117")
+    }
+
+    _ = send("ann", "SAMPLE rose 2027-01-07 1 9000 100 2300 2250 1117")
+    expect since.log_lines() == [
+      `info: resample requested course="rose" date="2027-01-07" point=1`,
+      `info: course complete course="rose" date="2027-01-07" results="depth_mm=1500.0 water_mm=474.5 density_kg_m3=316 valid=1 lost=0" number=1`,
+    ]
+
+    send_sigterm()
+    start([])
+    expect send("bo", "OPEN rose 2027-01-07 1").starts_with("COMPLETE ")
+    expect since.log_lines().count(line => line.contains("course complete")) == 1
   })
 }
 

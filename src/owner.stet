@@ -7,14 +7,34 @@ import server/mailbox
 import server/rules
 import ./protocol { Report }
 import ./rejection { Rejection }
-import ./state { database, Outcome }
+import ./replies
+import ./state { database, Finished, Outcome }
+import ./survey { SurveyId }
 
 pub type Answer = accepted(Outcome) | rejected(Rejection)
 
 pub shared port Reports = mailbox.Mailbox<Report, Answer>
 
 // Runs the owner until it's canceled.
-pub fn serve() { mailbox.serve(Reports, report => answer(report)) }
+pub fn serve() {
+  var logged_count = database.state().finished_count()
+  mailbox.serve(Reports, report => {
+    answer = handle(report)
+    if answer is :accepted(:resample(point, _)) { log_resample(report.id, point) }
+
+    // This goes by what's saved, and not by the answer, so a repeated report isn't logged again.
+    news = database.state().finished_after(logged_count) catch _ {
+      panic("no finished survey is ever removed")
+    }
+
+    for finished in news {
+      log_completion(finished)
+      logged_count = finished.number
+    }
+
+    answer
+  })
+}
 
 // Hands a report to the owner, and waits until it's on disk.
 pub fn submit(report: Report) -> Outcome fails Rejection {
@@ -24,7 +44,7 @@ pub fn submit(report: Report) -> Outcome fails Rejection {
   }
 }
 
-fn answer(report: Report) -> Answer {
+fn handle(report: Report) -> Answer {
   // It's isolated so that a panic fails this report, and not every crew's.
   outcome = tasks.isolated(() => save(report)) catch e {
     match e {
@@ -45,4 +65,19 @@ fn answer(report: Report) -> Answer {
 
 fn save(report: Report) -> Outcome {
   database.change(rules.no_caller(), (draft, _) => draft.apply(report))
+}
+
+fn log_resample(id: SurveyId, point: Int) {
+  logging.log(:info, "resample requested", fields_of(id), numbers: [("point", point)])
+}
+
+fn log_completion(finished: Finished) {
+  results: (LogLine, LogLine) = ("results", "{replies.of_summary(finished.summary)}")
+  logging.log(:info, "course complete", fields_of(finished.id) + [results], numbers: [
+    ("number", finished.number),
+  ])
+}
+
+fn fields_of(id: SurveyId) -> List<(LogLine, LogLine)> {
+  [("course", "{id.course}"), ("date", "{id.date}")]
 }

@@ -31,7 +31,7 @@ pub fn of_finished(page: [Finished]) -> Text {
 }
 
 // A figure that doesn't exist is a dash, so that it can't be taken for zero.
-fn of_summary(summary: Summary) -> Text {
+pub fn of_summary(summary: Summary) -> Text {
   counts = "valid={summary.valid} lost={summary.lost}"
   averages = summary.averages else return "depth_mm=- water_mm=- density_kg_m3=- {counts}"
   (depth, water) = (millimetres(averages.depth), millimetres(averages.water))

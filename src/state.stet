@@ -13,7 +13,7 @@ pub type State {
 
   // The complete surveys, numbered from 1 in the order that they finished. The office pulls by that
   // number, so it can't miss a survey that's reported late with an earlier date.
-  finished: store.Table<Int, SurveyId> = store.Table(),
+  finished: store.Table<Size, SurveyId> = store.Table(),
 }
 
 pub State is store.Tables
@@ -80,7 +80,9 @@ pub fn State.progress(self, id: SurveyId) -> Progress {
   found.progress()
 }
 
-pub data Finished { number: Int, id: SurveyId, summary: Summary }
+pub data Finished { number: Size, id: SurveyId, summary: Summary }
+
+pub fn State.finished_count(self) -> Size { @finished.size() }
 
 // Returns the next page of finished surveys, which is empty once the caller has them all.
 pub fn State.finished_after(self, cursor: Size) -> List<Finished> {
