@@ -1,5 +1,8 @@
 // These tests run the real main on a simulated network, disk and clock.
-import server/scenarios { checkpoint, close, send_sigterm, start, write_bytes }
+import tasks
+import server/scenarios {
+  power_loss, set_disk_fault, wait, checkpoint, close, send_sigterm, start, write_bytes,
+}
 
 with scenarios
 
@@ -44,10 +47,10 @@ test "a course completes with its last valid sample, and its short cores aren't 
       == "OK unsampled=- resample=2 point_water_mm=474.5"
 
     // This crew has another tube.
-    results = "COMPLETE depth_mm=1450.5 water_mm=437.3 density_kg_m3=301 valid=2 lost=0"
+    both = "COMPLETE depth_mm=1450.5 water_mm=437.3 density_kg_m3=301 valid=2 lost=0"
     expect send("bo", "SAMPLE rose 2027-01-07 2 1401 1300 2700 1500 3000")
-      == "{results} point_water_mm=400.0"
-    expect send("ann", "OPEN rose 2027-01-07 2") == results
+      == "{both} point_water_mm=400.0"
+    expect send("ann", "OPEN rose 2027-01-07 2") == both
   })
 }
 
@@ -200,5 +203,74 @@ test "a shutdown doesn't wait for an idle crew" {
     expect since.exit_codes() == [0]
     elapsed_ms = checkpoint().at - since.at
     expect elapsed_ms < 1000
+  })
+}
+
+// ## Failures
+
+const last_sample = "SAMPLE rose 2027-01-07 1 1500 1420 2780 2250 1117"
+const results = "depth_mm=1500.0 water_mm=474.5 density_kg_m3=316 valid=1 lost=0"
+const completed = "COMPLETE {results} point_water_mm=474.5"
+const listed = "OK count=1\nnumber=1 course=rose date=2027-01-07 {results}"
+
+test "samples, resample requests and finished courses survive a power failure" {
+  with_server(() => {
+    _ = send("ann", "OPEN rose 2027-01-07 1")
+    _ = send("ann", last_sample)
+    _ = send("ann", "OPEN alta 2027-01-07 3")
+    _ = send("ann", "LOST alta 2027-01-07 1")
+    _ = send("ann", "SAMPLE alta 2027-01-07 2 9000 100 2300 2250 1117")
+
+    power_loss()
+    start([])
+    expect send("office", "FINISHED 0") == listed
+    expect send("bo", "STATUS alta 2027-01-07") == "OK unsampled=3 resample=2"
+  })
+}
+
+test "a report that doesn't fit on the disk isn't recorded, and can be sent again" {
+  with_server(() => {
+    _ = send("ann", "OPEN rose 2027-01-07 1")
+    set_disk_fault(:full)
+    expect send("ann", last_sample).starts_with("ERR full ")
+    expect send("office", "FINISHED 0") == "OK count=0"
+
+    set_disk_fault(:ok)
+    expect send("ann", last_sample) == completed
+  })
+}
+
+test "the office doesn't see a course until it's on disk, and a shutdown waits for it" {
+  with_server(() => {
+    _ = send("ann", "OPEN rose 2027-01-07 1")
+    set_disk_fault(:slow(1s))
+    (reply, _) = tasks.all(
+      () => send("ann", last_sample),
+      () => {
+        wait(100ms)
+        expect send("office", "FINISHED 0") == "OK count=0"
+        send_sigterm()
+      },
+    )
+    expect reply == completed
+  })
+}
+
+// This runs many times, each with a different fault inside `simulate`: a crash, a power loss, a
+// full disk or a failed sync, at each write and sync in turn.
+test "whatever fails, an acknowledged sample is kept, and sending it again lists the course once" {
+  with_server(() => {
+    _ = send("ann", "OPEN rose 2027-01-07 1")
+    reply = simulate(() => send("ann", last_sample))
+
+    seen = (send("office", "STATUS rose 2027-01-07"), send("office", "FINISHED 0"))
+    was_saved = seen == ("COMPLETE {results}", listed)
+    was_dropped = seen == ("OK unsampled=1 resample=-", "OK count=0")
+    expect was_saved or (was_dropped and reply != completed)
+
+    expect send("ann again", last_sample) == completed
+    power_loss()
+    start([])
+    expect send("office again", "FINISHED 0") == listed
   })
 }

@@ -21,7 +21,31 @@ pub State is store.Tables
 pub const database = saved_state.Database<State>.new()
 
 pub State is saved_state.Stored {
-  fn rules(_before: State, _after: State, edit _tx: saved_state.Tx) {}
+  // This runs after every change, and nothing is saved if a rule is broken.
+  fn rules(before: State, after: State, edit tx: saved_state.Tx) {
+    points_are_kept = after.surveys.all_changes(before.surveys, (_, earlier, later) => {
+      old_survey = earlier else return true
+      later is some(new_survey) and new_survey.keeps_settled_points_of(old_survey)
+    })
+
+    tx.guard_rule("a valid or lost point is never changed or removed", points_are_kept)
+
+    list_is_fixed = after.finished.all_old_rows(before.finished, _ => false)
+    tx.guard_rule("a finished survey keeps its number", list_is_fixed)
+
+    added = after.finished.all().after(before.finished.size()).values()
+    each_is_listed = after.surveys.all_changes(before.surveys, (id, _, _) => {
+      added.count(listed => listed == id) == if after.finished_since(before, id) { 1 } else { 0 }
+    })
+
+    none_is_extra = added.size == after.finished.size() - before.finished.size()
+      and added.all(id => after.finished_since(before, id))
+    tx.guard_rule("a survey is listed once, as it completes", each_is_listed and none_is_extra)
+  }
+}
+
+fn State.finished_since(self, before: State, id: SurveyId) -> Bool {
+  @is_complete(id) and not before.is_complete(id)
 }
 
 // ## Reports

@@ -19,3 +19,37 @@ test "finished surveys come 100 at a time" {
   expect state.finished_after(0).map(row => row.number) == List.filled_by(100, i => i + 1)
   expect state.finished_after(100).map(row => row.id) == [id_of("101")]
 }
+
+// Returns whether the rules allow an edit to a State in which alta is finished and rose is half
+// done.
+fn is_allowed(make_edit: fn(edit State) fails Rejection) -> Bool {
+  var before = State {}
+  for line in [
+    "OPEN alta 2027-01-07 1",
+    "LOST alta 2027-01-07 1",
+    "OPEN rose 2027-01-07 2",
+    "LOST rose 2027-01-07 1",
+  ] {
+    tell(edit before, line)
+  }
+
+  var after = copy before, tx = saved_state.fake_tx("", Moment.epoch())
+  make_edit(edit after)
+  saved_state.run_rules(before, after, edit tx)
+  tx.broken_rule is none
+}
+
+test "the store refuses to undo a settled point" {
+  expect not is_allowed(state => state.surveys.put(id_of("rose"), Survey(2)))
+  expect not is_allowed(state => state.surveys.remove(id_of("rose")))
+}
+
+test "the store refuses to list a survey too soon, twice or not at all" {
+  expect is_allowed(state => tell(edit state, "LOST rose 2027-01-07 2"))
+  expect not is_allowed(state => state.finished.insert(2, id_of("rose")))
+  expect not is_allowed(state => state.finished.insert(2, id_of("alta")))
+  expect not is_allowed(state => state.finished.remove(1))
+  expect not is_allowed(state => {
+    _ = state.act_on(Report { id: id_of("rose"), action: :mark_lost(2) })
+  })
+}

@@ -79,6 +79,15 @@ fn Survey.set(edit self, number: PointNumber, point: Point) fails Rejection {
   @points[number - 1] = point
 }
 
+pub fn Survey.keeps_settled_points_of(self, earlier: Survey) -> Bool {
+  if @points.size != earlier.points.size { return false }
+  for index, point in earlier.points {
+    if point.is_settled() and @points[index] != point { return false }
+  }
+
+  true
+}
+
 spec fn Survey.allows(self, number: Int, point: Point) -> Bool {
   @points.get(number - 1) is some(current)
     and (current is :unsampled | :needs_resample or current == point)
