@@ -3,6 +3,7 @@ import tasks
 import server/scenarios {
   power_loss, set_disk_fault, wait, checkpoint, close, send_sigterm, start, write_bytes,
 }
+import ./model { Model, random_step, Step }
 
 with scenarios
 
@@ -273,4 +274,22 @@ test "whatever fails, an acknowledged sample is kept, and sending it again lists
     start([])
     expect send("office again", "FINISHED 0") == listed
   })
+}
+
+// ## Against the model
+
+// Sends a step, and leaves the advice out of an error, as the model does.
+fn take_step(crew: Str, step: Step) -> Text {
+  reply = send(crew, step.line())
+  if reply.words().list()[..] is ["ERR", name, ..] { "ERR {name}" } else { reply }
+}
+
+test "one crew's replies are the model's" {
+  with_server(() => simulate(only: [], () => {
+    var expected = Model()
+    for _ in 0..40 {
+      step = random_step()
+      expect take_step("ann", step) == expected.handle(step)
+    }
+  }))
 }
