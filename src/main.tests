@@ -1,4 +1,5 @@
 // These tests run the real main on a simulated network, disk and clock.
+import concurrency_check
 import tasks
 import server/scenarios {
   power_loss, set_disk_fault, wait, checkpoint, close, send_sigterm, start, write_bytes,
@@ -291,5 +292,40 @@ test "one crew's replies are the model's" {
       step = random_step()
       expect take_step("ann", step) == expected.handle(step)
     }
+  }))
+}
+
+test "concurrent crews' replies match some order of handling them one at a time" {
+  with_server(() => simulate(only: [], () => {
+    var first = Model()
+    opening: Step = :open("rose", 3)
+    expect take_step("lead", opening) == first.handle(opening)
+
+    // With a slow disk, reports arrive while an earlier one is still being saved.
+    set_disk_fault(:slow(300ms), optional: true)
+    pace = concurrency_check.Timing { gaps: [0s, 0s, 50ms, 400ms] }
+    calls = tasks.map_index(4, crew => List.filled_by(5, _ => {
+      concurrency_check.call(random_step(), pace, step => take_step("crew {crew}", step))
+    }))
+
+    violation = concurrency_check.find_violation(
+      first,
+      concurrency_check.merge(calls),
+      (expected, call) => { call.result == expected.handle(call.request) },
+    )
+    expect violation is none
+  }))
+}
+
+test "when two crews sample the same point at once, one sample stands and the other crew is told" {
+  with_server(() => simulate(only: [], () => {
+    _ = send("lead", "OPEN rose 2027-01-07 1")
+    replies = tasks
+      .map([2_780, 2_900], weight => {
+        send("crew {weight}", "SAMPLE rose 2027-01-07 1 1500 1420 {weight} 2250 1117")
+      })
+      .sorted()
+    expect replies[0].starts_with("COMPLETE ") and replies[1].starts_with("ERR settled ")
+    expect replies[0].starts_with("{send("office", "STATUS rose 2027-01-07")} point_water_mm=")
   }))
 }
