@@ -33,3 +33,11 @@ SPEC.md leaves these open. Each says what the program does today.
   zero in the averages.
 - A course's water equivalent is the mean of the points' rounded values, which are the ones that
   the crew was told. Its averages and its density also round halves up.
+- Only a repeat of the very same numbers is accepted at a valid point. Anything else there, even a
+  short core, gets `ERR settled` and not a resample request.
+- A repeated report gets the survey's progress as it is now, which may differ from its first reply.
+- `FINISHED` refuses a number that's beyond the last finished survey's. After a restore from a
+  backup, numbers are given out again, so the office should pull from 0.
+- A survey's date is whatever the crew sends, and isn't compared with the clock.
+- Surveys are never removed. When memory or the disk is full, reports get `ERR full`, and queries
+  go on.

@@ -1,3 +1,78 @@
 # Snow Tube Sampling Line
 
-A server that takes snow tube samples from hydrology crews over a line protocol.
+Hydrology crews report snow tube samples to this server over TCP, one line each. It converts each
+sample to water equivalent, asks at once for a resample if a core is under 90% of the snow's depth,
+and returns the course's averages when it's complete. The district office pulls finished courses.
+
+    stet build
+    tmp/main --listen 127.0.0.1:7000 --data data
+
+It saves its data in that folder, and logs resample requests and completed courses to standard
+error. There's no sign-in, so listen only on a network that you trust. NOTES.md has the open
+questions.
+
+## A session
+Connect with `nc 127.0.0.1 7000`, and type what follows each `>`.
+
+    > OPEN mt-rose 2027-01-07 3
+    OK unsampled=1,2,3 resample=-
+    > SAMPLE mt-rose 2027-01-07 1 1500 1420 2780 2250 1117
+    OK unsampled=2,3 resample=- point_water_mm=474.5
+    > SAMPLE mt-rose 2027-01-07 2 1600 1300 2700 2250 1117
+    RESAMPLE point=2 min_core_mm=1440
+    > LOST mt-rose 2027-01-07 3
+    OK unsampled=- resample=2
+    > SAMPLE mt-rose 2027-01-07 2 1600 1510 2830 2250 1117
+    COMPLETE depth_mm=1550.0 water_mm=496.9 density_kg_m3=321 valid=2 lost=1 point_water_mm=519.2
+    > FINISHED 0
+    OK count=1
+    number=1 course=mt-rose date=2027-01-07 depth_mm=1550.0 water_mm=496.9 density_kg_m3=321 valid=2 lost=1
+
+## The protocol
+A *survey* is one course on one date, and any number of crews may report to it.
+
+| Request | What it does |
+|-|-|
+| `OPEN course date points` | Starts a survey, or joins one that has the same number of points |
+| `SAMPLE course date point depth core weight tare area` | Reports a point. `weight` is the tube with its core, `tare` is the empty tube, and `area` is its cutter's |
+| `LOST course date point` | Gives up on a point that has no valid sample |
+| `STATUS course date` | Says what a survey still needs, or its results |
+| `FINISHED number` | Lists up to 100 surveys that finished after that one. Begin with 0, and then send the last number that you got, until the count is 0 |
+
+A course's name is up to 64 of `a-z`, `0-9` and `-`, and it has up to 1,000 points, numbered from 1.
+Lengths are whole millimetres (up to 100,000), weights are whole grams (up to 1,000,000), and an
+area is whole square millimetres (up to 100,000, and a Federal sampler's is 1117).
+
+| Reply | What it means |
+|-|-|
+| `OK …` | The survey is open, and these points still need a sample or a resample |
+| `RESAMPLE …` | The core was short and won't be used. `min_core_mm` is the shortest that would do at that depth |
+| `COMPLETE …` | These are the survey's results. A dash is a figure that doesn't exist, as when every point is lost |
+| `ERR name advice` | The request was refused. src/rejection.stet lists the names |
+
+A report is on disk before it's acknowledged. If you get `ERR down` or no reply, send the same line
+again, which is always safe. Any other error means that nothing was recorded. The server closes the
+connection after `ERR unknown`, `ERR long` (a line over 1,024 bytes), `ERR busy` (too many
+connections), 30 minutes of silence, or a line that takes over a minute to arrive.
+
+## What's proved
+- No survey holds a core that's under 90% of its depth. A sample that's accepted is judged to need
+  a resample exactly when its core is that short.
+- A sample or a mark of lost changes only its own point. Unless its numbers are physically
+  impossible, it's accepted at any point that's unsampled or waiting for a resample. It never
+  changes one that's valid or lost.
+- A survey is complete exactly when no point is unsampled or waiting for a resample.
+- A point's water equivalent is its grams over its cutter's area, to the nearest tenth of a
+  millimetre, with halves rounded up.
+- A course's depth and water equivalent are the means of its valid points, and its density is their
+  total water over their total depth, each with halves rounded up.
+- A course never has more water than snow, and its water equivalent is between its driest and its
+  wettest valid point's.
+
+These rules are checked on every change, and nothing is saved if one is broken: a valid or lost
+point is never changed or removed, and a survey joins the finished list once, as it completes, and
+keeps its number.
+
+The rest is only tested. That includes reading requests, passing each to the right survey, the words
+and the lists of points in replies, paging, the log, that acknowledged reports survive a crash, and
+that concurrent crews' replies match some one-at-a-time order.
