@@ -269,6 +269,7 @@ test "whatever fails, an acknowledged sample is kept, and sending it again lists
     was_saved = seen == ("COMPLETE {results}", listed)
     was_dropped = seen == ("OK unsampled=1 resample=-", "OK count=0")
     expect was_saved or (was_dropped and reply != completed)
+    if reply.starts_with("ERR full ") { expect was_dropped }
 
     expect send("ann again", last_sample) == completed
     power_loss()
@@ -295,26 +296,37 @@ test "one crew's replies are the model's" {
   }))
 }
 
-test "concurrent crews' replies match some order of handling them one at a time" {
-  with_server(() => simulate(only: [], () => {
-    var first = Model()
-    opening: Step = :open("rose", 3)
-    expect take_step("lead", opening) == first.handle(opening)
+fn expect_some_order_fits(crews: Size, steps_each: Size, points: Int) {
+  var first = Model()
+  opening: Step = :open("rose", points)
+  expect take_step("lead", opening) == first.handle(opening)
 
-    // With a slow disk, reports arrive while an earlier one is still being saved.
-    set_disk_fault(:slow(300ms), optional: true)
-    pace = concurrency_check.Timing { gaps: [0s, 0s, 50ms, 400ms] }
-    calls = tasks.map_index(4, crew => List.filled_by(5, _ => {
-      concurrency_check.call(random_step(), pace, step => take_step("crew {crew}", step))
-    }))
-
-    violation = concurrency_check.find_violation(
-      first,
-      concurrency_check.merge(calls),
-      (expected, call) => { call.result == expected.handle(call.request) },
-    )
-    expect violation is none
+  // With a slow disk, reports arrive while an earlier one is still being saved.
+  set_disk_fault(:slow(300ms), optional: true)
+  pace = concurrency_check.Timing { gaps: [0s, 0s, 50ms, 400ms] }
+  calls = tasks.map_index(crews, crew => List.filled_by(steps_each, _ => {
+    concurrency_check.call(random_step(), pace, step => take_step("crew {crew}", step))
   }))
+
+  violation = concurrency_check.find_violation(
+    first,
+    concurrency_check.merge(calls),
+    (expected, call) => call.result == expected.handle(call.request),
+  )
+  expect violation is none
+}
+
+test "concurrent crews' replies match some order of handling them one at a time" {
+  with_server(
+    () => simulate(only: [], () => expect_some_order_fits(crews: 4, steps_each: 5, points: 3))
+  )
+}
+
+// Its runs are short, so more orders of the server's tasks are tried.
+test "one request from each of three crews matches some order too" {
+  with_server(
+    () => simulate(only: [], () => expect_some_order_fits(crews: 3, steps_each: 1, points: 2))
+  )
 }
 
 test "when two crews sample the same point at once, one sample stands and the other crew is told" {
