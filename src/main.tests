@@ -258,12 +258,31 @@ test "the office doesn't see a course until it's on disk, and a shutdown waits f
   })
 }
 
+test "a report is still saved and logged if its crew is cut off during the save" {
+  with_server(() => {
+    _ = send("ann", "OPEN rose 2027-01-07 1")
+    since = checkpoint()
+    set_disk_fault(:slow(1s))
+    expect write_bytes("ann", "{last_sample}\n", 100ms).bytes().is_empty()
+    close("ann")
+    expect send("office", "STATUS rose 2027-01-07") == "OK unsampled=1 resample=-"
+
+    wait(10s)
+    expect send("office", "FINISHED 0") == listed
+    expect since.was_logged("course complete")
+  })
+}
+
 // This runs many times, each with a different fault inside `simulate`: a crash, a power loss, a
 // full disk or a failed sync, at each write and sync in turn.
 test "whatever fails, an acknowledged sample is kept, and sending it again lists the course once" {
   with_server(() => {
     _ = send("ann", "OPEN rose 2027-01-07 1")
     reply = simulate(() => send("ann", last_sample))
+
+    // A report whose connection broke may still be on its way to the disk, and could otherwise land
+    // between the two queries.
+    if reply.is_empty() { wait(10s) }
 
     seen = (send("office", "STATUS rose 2027-01-07"), send("office", "FINISHED 0"))
     was_saved = seen == ("COMPLETE {results}", listed)
