@@ -115,11 +115,20 @@ pub fn Survey.progress(self) -> Progress {
   claim (result is :complete(_)) == @is_complete()
   claim if result is :complete(summary) { summary == @summary() }
 
+  // **Points to visit.** Each list has just the points in that state, once each and in order.
+  claim if result is :open(unsampled, to_resample) {
+    @are_numbers_of(:unsampled, unsampled) and @are_numbers_of(:needs_resample, to_resample)
+  }
+
+  // A crew is never sent back to a settled point, or left waiting with nowhere to go.
+  claim if result is :open(unsampled, to_resample) {
+    unsampled.size + to_resample.size > 0 and every number in unsampled + to_resample {
+      @points.get(number - 1) is some(:unsampled | :needs_resample)
+    }
+  }
+
   if @is_complete() { return :complete(@summary()) }
-  :open(
-    @numbers_where(point => point is :unsampled),
-    @numbers_where(point => point is :needs_resample),
-  )
+  :open(@numbers_of(:unsampled), @numbers_of(:needs_resample))
 }
 
 fn Survey.summary(self) -> Summary {
@@ -145,11 +154,21 @@ fn Survey.valid_readings(self) -> List<Reading> {
   @points.filter_map(point => if point is :valid(kept) { kept } else { none })
 }
 
-fn Survey.numbers_where(self, test: fn(Point) -> Bool) -> List<Int> {
+fn Survey.numbers_of(self, wanted: Point) -> List<Int> {
+  claim @are_numbers_of(wanted, result)
+
   var numbers = List<Int>()
   for index, point in @points {
-    if test(point) { numbers.push(index + 1) }
+    if point == wanted { numbers.push(index + 1) }
   }
 
   numbers
+}
+
+spec fn Survey.are_numbers_of(self, wanted: Point, numbers: [Int]) -> Bool {
+  (every number in numbers { @points.get(number - 1) == some(wanted) })
+    and (every index, point in @points {
+      if point == wanted { numbers.has(index + 1) }
+    })
+    and (every i in 1..numbers.size { numbers[i - 1] < numbers[i] })
 }
