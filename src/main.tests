@@ -113,6 +113,28 @@ test "a sample needs an open survey that has its point" {
   })
 }
 
+test "two open surveys of one course, on different dates, keep their own points" {
+  with_server(() => {
+    for date in ["2027-01-07", "2028-01-07"] { _ = send("ann", "OPEN rose {date} 2") }
+    _ = send("ann", "SAMPLE rose 2027-01-07 1 1500 1420 2780 2250 1117")
+    _ = send("bo", "SAMPLE rose 2028-01-07 2 9000 100 2300 2250 1117")
+    expect send("office", "STATUS rose 2027-01-07") == "OK unsampled=2 resample=-"
+    expect send("office", "STATUS rose 2028-01-07") == "OK unsampled=1 resample=2"
+
+    expect send("bo", "SAMPLE rose 2028-01-07 1 1401 1300 2700 1500 3000")
+      == "OK unsampled=- resample=2 point_water_mm=400.0"
+    _ = send("bo", "LOST rose 2028-01-07 2")
+    expect send("office", "STATUS rose 2027-01-07") == "OK unsampled=2 resample=-"
+
+    _ = send("ann", "LOST rose 2027-01-07 2")
+    expect send("office", "FINISHED 0").lines() == [
+      "OK count=2",
+      "number=1 course=rose date=2028-01-07 depth_mm=1401.0 water_mm=400.0 density_kg_m3=286 valid=1 lost=1",
+      "number=2 course=rose date=2027-01-07 depth_mm=1500.0 water_mm=474.5 density_kg_m3=316 valid=1 lost=1",
+    ]
+  })
+}
+
 test "STATUS says what a survey still needs, and then its results" {
   with_server(() => {
     expect send("bo", "STATUS rose 2027-01-07").starts_with("ERR missing ")

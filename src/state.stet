@@ -1,10 +1,10 @@
 // The saved surveys, what each report does to them, and the rules that every change has to follow.
 import server/saved_state
 import server/store
-import ./protocol { Report }
+import ./protocol { Action, Report }
 import ./reading
 import ./rejection { Rejection }
-import ./survey { PointCount, PointNumber, Progress, Summary, Survey, SurveyId }
+import ./survey { Point, PointCount, PointNumber, Progress, Summary, Survey, SurveyId }
 
 const page_size = 100
 
@@ -58,6 +58,27 @@ pub type Outcome =
 
 // Sending a report twice does no harm, so a crew whose reply was lost can send it again.
 pub fn State.apply(edit self, report: Report) -> Outcome {
+  spec earlier = (old @surveys).row(report.id)
+
+  claim succeeds == is_acceptable(report.action, earlier)
+  claim if succeeds {
+    @surveys.row(report.id) is some(later)
+      and is_recorded(report.action, earlier, later)
+      and is_answered(report.action, later, result)
+  }
+
+  // A report never reaches another course, or the same course on another date.
+  claim every other: SurveyId {
+    if other.course != report.id.course or other.date != report.id.date {
+      @surveys.row(other) == (old @surveys).row(other)
+    }
+  }
+
+  // A refused report changes nothing.
+  claim if fails {
+    @surveys.row(report.id) == earlier and identical(@finished, old @finished)
+  }
+
   was_complete = @is_complete(report.id)
   outcome = @act_on(report)
   if @is_complete(report.id) and not was_complete {
@@ -68,6 +89,8 @@ pub fn State.apply(edit self, report: Report) -> Outcome {
 }
 
 fn State.act_on(edit self, report: Report) -> Outcome {
+  claim @surveys.differs_only_at(old @surveys, report.id)
+
   match report.action {
     :open(count) => :noted(@open(report.id, count))
     :sample(number, sampled) => {
@@ -93,6 +116,60 @@ fn State.open(edit self, id: SurveyId, count: PointCount) -> Progress {
   found.progress()
 }
 
+// What a sample makes of its point.
+spec fn point_after(sampled: reading.Reading) -> Point {
+  if 100 * sampled.measured.core < 90 * sampled.measured.depth {
+    :needs_resample
+  } else {
+    :valid(sampled)
+  }
+}
+
+// `earlier` is the survey that the report names, or none if it hasn't been opened.
+spec fn is_acceptable(action: Action, earlier: Survey?) -> Bool {
+  found = earlier else return action is :open(_)
+  match action {
+    :open(count) => found.points.size == count
+    :sample(number, sampled) => found.allows(number, point_after(sampled))
+    :mark_lost(number) => found.allows(number, :lost)
+  }
+}
+
+spec fn is_recorded(action: Action, earlier: Survey?, later: Survey) -> Bool {
+  found = earlier
+    else return action is :open(count)
+      and later.points.size == count
+      and later.points.all(point => point is :unsampled)
+
+  match action {
+    :open(_) => later == found
+    :sample(number, sampled) => later.is_changed_only_at(found, number, point_after(sampled))
+    :mark_lost(number) => later.is_changed_only_at(found, number, :lost)
+  }
+}
+
+// A short core gets a request to resample that point. Any other report gets the survey's progress
+// as the report left it, and a valid sample gets its own water equivalent too.
+spec fn is_answered(action: Action, later: Survey, outcome: Outcome) -> Bool {
+  :sample(number, sampled) =
+    action else return outcome is :noted(progress) and progress == later.progress()
+
+  measured = sampled.measured
+  if point_after(sampled) is :needs_resample {
+    outcome is :resample(point, shortest_core)
+      and point == number
+      and 100 * (shortest_core - 1) < 90 * measured.depth <= 100 * shortest_core
+  } else {
+    outcome is :sampled(water, progress)
+      and reading.rounds_half_up(
+        (measured.weight - measured.tare) * 10_000,
+        measured.cutter_area,
+        water,
+      )
+      and progress == later.progress()
+  }
+}
+
 // ## Queries
 
 fn State.is_complete(self, id: SurveyId) -> Bool {
@@ -100,6 +177,11 @@ fn State.is_complete(self, id: SurveyId) -> Bool {
 }
 
 pub fn State.progress(self, id: SurveyId) -> Progress {
+  claim succeeds == (@surveys.row(id) is not none)
+  claim if succeeds {
+    @surveys.row(id) is some(saved) and result == saved.progress()
+  }
+
   found = @surveys.get(id) else fail Rejection.missing
   found.progress()
 }

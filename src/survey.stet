@@ -88,12 +88,12 @@ pub fn Survey.keeps_settled_points_of(self, earlier: Survey) -> Bool {
   true
 }
 
-spec fn Survey.allows(self, number: Int, point: Point) -> Bool {
+pub spec fn Survey.allows(self, number: Int, point: Point) -> Bool {
   @points.get(number - 1) is some(current)
     and (current is :unsampled | :needs_resample or current == point)
 }
 
-spec fn Survey.is_changed_only_at(self, before: Survey, number: Int, point: Point) -> Bool {
+pub spec fn Survey.is_changed_only_at(self, before: Survey, number: Int, point: Point) -> Bool {
   @points.size == before.points.size and every index, now in @points {
     now == if index == number - 1 { point } else { before.points[index] }
   }
