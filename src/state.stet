@@ -28,10 +28,13 @@ pub State is saved_state.Stored {
       later is some(new_survey) and new_survey.keeps_settled_points_of(old_survey)
     })
 
-    tx.guard_rule("a valid or lost point is never changed or removed", points_are_kept)
+    kept_points =
+      tx.keeps_rule("a valid or lost point is never changed or removed", points_are_kept)
+    proved require kept_points
 
     list_is_fixed = after.finished.all_old_rows(before.finished, _ => false)
-    tx.guard_rule("a finished survey keeps its number", list_is_fixed)
+    kept_numbers = tx.keeps_rule("a finished survey keeps its number", list_is_fixed)
+    proved require kept_numbers
 
     added = after.finished.all().after(before.finished.size()).values()
     each_is_listed = after.surveys.all_changes(before.surveys, (id, _, _) => {

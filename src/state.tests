@@ -44,6 +44,12 @@ test "the store refuses to undo a settled point" {
   expect not is_allowed(state => state.surveys.remove(id_of("rose")))
 }
 
+test "the store refuses to change a survey's number of points" {
+  var longer = Survey(3)
+  longer.mark_lost(1)
+  expect not is_allowed(state => state.surveys.put(id_of("rose"), longer))
+}
+
 test "the store refuses to list a survey too soon, twice or not at all" {
   expect is_allowed(state => tell(edit state, "LOST rose 2027-01-07 2"))
   expect not is_allowed(state => state.finished.insert(2, id_of("rose")))

@@ -80,6 +80,11 @@ fn Survey.set(edit self, number: PointNumber, point: Point) fails Rejection {
 }
 
 pub fn Survey.keeps_settled_points_of(self, earlier: Survey) -> Bool {
+  claim result
+    == (@points.size == earlier.points.size and every index, point in earlier.points {
+      if point is :valid(_) | :lost { @points[index] == point }
+    })
+
   if @points.size != earlier.points.size { return false }
   for index, point in earlier.points {
     if point.is_settled() and @points[index] != point { return false }
