@@ -36,16 +36,48 @@ pub State is saved_state.Stored {
     kept_numbers = tx.keeps_rule("a finished survey keeps its number", list_is_fixed)
     proved require kept_numbers
 
-    added = after.finished.all().after(before.finished.size()).values()
+    // Reading the new rows by number also finds a gap in the numbers, as a row that's none.
+    old_size = before.finished.size()
+    added = List.filled_by(
+      max(after.finished.size() - old_size, 0),
+      i => after.finished.get(old_size + 1 + i),
+    )
     each_is_listed = after.surveys.all_changes(before.surveys, (id, _, _) => {
       added.count(listed => listed == id) == if after.finished_since(before, id) { 1 } else { 0 }
     })
 
-    none_is_extra = added.size == after.finished.size() - before.finished.size()
-      and added.all(id => after.finished_since(before, id))
-    tx.guard_rule("a survey is listed once, as it completes", each_is_listed and none_is_extra)
+    none_is_extra = after.finished.size() >= old_size
+      and added.all(listed => listed is some(id) and after.finished_since(before, id))
+    kept_list =
+      tx.keeps_rule("a survey is listed once, as it completes", each_is_listed and none_is_extra)
+    proved require kept_list
+
+    if not tx.skips_proof {
+      proved require if before.lists_each_once() { after.lists_each_once() }
+    }
   }
 }
+
+// **The finished list.** It has each complete survey once and nothing else, and its numbers have no
+// gaps. A new server starts out that way, and the rules above say that every change keeps it so.
+spec fn State.lists_each_once(self) -> Bool {
+  (every number: Size {
+    (@finished.row(number) is not none) == (1 <= number <= @finished.size())
+  })
+    and (every number: Size {
+      if @finished.row(number) is some(id) { @is_complete(id) }
+    })
+    and (every id: SurveyId {
+      if @is_complete(id) {
+        any number: Size { @finished.row(number) == id }
+      }
+    })
+    and (every first: Size, second: Size {
+      if @finished.row(first) is some(id) and @finished.row(second) == id { first == second }
+    })
+}
+
+pub proof fn new_state_lists_each_once() { claim State {}.lists_each_once() }
 
 fn State.finished_since(self, before: State, id: SurveyId) -> Bool {
   @is_complete(id) and not before.is_complete(id)
@@ -81,6 +113,17 @@ pub fn State.apply(edit self, report: Report) -> Outcome {
   claim if fails {
     @surveys.row(report.id) == earlier and identical(@finished, old @finished)
   }
+
+  // A survey gets the next number as it completes, and no other report touches the list.
+  claim if @finished_since(old self, report.id) {
+    @finished.size() == (old @finished).size() + 1
+      and @finished.row(@finished.size()) == report.id
+      and @finished.differs_only_at(old @finished, @finished.size())
+  } else {
+    identical(@finished, old @finished)
+  }
+
+  claim if (old self).lists_each_once() { @lists_each_once() }
 
   was_complete = @is_complete(report.id)
   outcome = @act_on(report)
@@ -176,6 +219,8 @@ spec fn is_answered(action: Action, later: Survey, outcome: Outcome) -> Bool {
 // ## Queries
 
 fn State.is_complete(self, id: SurveyId) -> Bool {
+  claim result == (@surveys.row(id) is some(saved) and saved.is_complete())
+
   @surveys.get(id) is some(found) and found.is_complete()
 }
 

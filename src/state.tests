@@ -59,3 +59,14 @@ test "the store refuses to list a survey too soon, twice or not at all" {
     _ = state.act_on(Report { id: id_of("rose"), action: :mark_lost(2) })
   })
 }
+
+test "the store refuses to skip a number, where the office would stop pulling" {
+  for number in [2, 3] {
+    is_saved = is_allowed(state => {
+      _ = state.act_on(Report { id: id_of("rose"), action: :mark_lost(2) })
+      state.finished.insert(number, id_of("rose"))
+    })
+
+    expect is_saved == (number == 2)
+  }
+}
