@@ -240,11 +240,28 @@ pub fn State.finished_count(self) -> Size { @finished.size() }
 
 // Returns the next page of finished surveys, which is empty once the caller has them all.
 pub fn State.finished_after(self, cursor: Size) -> List<Finished> {
+  claim succeeds == (cursor <= @finished.size())
+  claim if succeeds { result.size == min(@finished.size() - cursor, 100) }
+
+  // The page goes on from the cursor, and each survey on it has its own results.
+  claim if succeeds {
+    every index, row in result {
+      row.number == cursor + 1 + index
+        and @finished.row(row.number) == row.id
+        and @surveys.row(row.id) is some(saved)
+        and saved.progress() == :complete(row.summary)
+    }
+  }
+
   // An office that's ahead of this server would skip surveys without knowing it.
   if cursor > @finished.size() { fail Rejection.cursor }
 
-  @finished.all().after(cursor).limit(page_size).to_list().map(((number, id)) => {
-    :complete(summary) = @progress(id) else panic("only complete surveys are listed")
-    Finished { number, id, summary }
-  })
+  List.filled_by(min(@finished.size() - cursor, page_size), i => @finished_at(cursor + 1 + i))
+}
+
+fn State.finished_at(self, number: Size) -> Finished {
+  id = @finished.get(number) else panic("the finished list has no gaps")
+  found = @surveys.get(id) else panic("no survey is ever removed")
+  :complete(summary) = found.progress() else panic("only complete surveys are listed")
+  Finished { number, id, summary }
 }
