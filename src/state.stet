@@ -1,4 +1,6 @@
 // The saved surveys, what each report does to them, and the rules that every change has to follow.
+part state_proofs
+
 import server/saved_state
 import server/store
 import ./protocol { Action, Report }
@@ -77,8 +79,6 @@ spec fn State.lists_each_once(self) -> Bool {
     })
 }
 
-pub proof fn new_state_lists_each_once() { claim State {}.lists_each_once() }
-
 fn State.finished_since(self, before: State, id: SurveyId) -> Bool {
   @is_complete(id) and not before.is_complete(id)
 }
@@ -108,6 +108,9 @@ pub fn State.apply(edit self, report: Report) -> Outcome {
       @surveys.row(other) == (old @surveys).row(other)
     }
   }
+
+  // Results that the office may have filed never change.
+  claim if (old self).is_complete(report.id) { @surveys.row(report.id) == earlier }
 
   // A refused report changes nothing.
   claim if fails {
