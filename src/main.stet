@@ -12,6 +12,9 @@ import ./owner { Reports }
 import ./state { database }
 import ./talk
 
+// Every change to the surveys goes through the owner, so none can skip its line or its log.
+claim never uses saved_state.Database.change except [owner.serve]
+
 data Options is cli.Cli {
   listen: net.Address,  // where crews and the office connect
   data: cli.File?,      // the folder that holds the surveys (data by default)

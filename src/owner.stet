@@ -5,10 +5,11 @@ import logging
 import tasks
 import server/mailbox
 import server/rules
+import server/saved_state
 import ./protocol { Report }
 import ./rejection { Rejection }
 import ./replies
-import ./state { database, Finished, Outcome }
+import ./state { database, Finished, Outcome, State }
 import ./survey { SurveyId }
 
 pub type Answer = accepted(Outcome) | rejected(Rejection)
@@ -45,6 +46,11 @@ pub fn submit(report: Report) -> Outcome fails Rejection {
 }
 
 fn handle(report: Report) -> Answer {
+  // A report is acknowledged only once the store has saved it, and with the outcome of that save.
+  claim if result is :accepted(acknowledged) {
+    any save(saved) returned outcome { saved == report and outcome == acknowledged }
+  }
+
   // It's isolated so that a panic fails this report, and not every crew's.
   outcome = tasks.isolated(() => save(report)) catch e {
     match e {
@@ -64,6 +70,10 @@ fn handle(report: Report) -> Answer {
 }
 
 fn save(report: Report) -> Outcome {
+  claim if succeeds {
+    last saved_state.Database<State>.change<Outcome> returned saved and saved == result
+  }
+
   database.change(rules.no_caller(), (draft, _) => draft.apply(report))
 }
 
