@@ -2,9 +2,9 @@
 import concurrency_check
 import tasks
 import server/scenarios {
-  power_loss, set_disk_fault, wait, checkpoint, close, send_sigterm, start, write_bytes,
+  power_loss, set_disk_fault, wait, checkpoint, close, kill, send_sigterm, start, write_bytes,
 }
-import ./model { Model, random_step, Step }
+import ./model { Model, random_step, Step, visits }
 
 with scenarios
 
@@ -101,6 +101,9 @@ test "a valid sample can be sent again, but not replaced" {
         .starts_with("ERR settled ")
     }
 
+    // This is the same snow in another tube.
+    expect send("bo", "SAMPLE rose 2027-01-07 1 1500 1420 2030 1500 1117")
+      .starts_with("ERR settled ")
     expect send("ann", first) == "OK unsampled=2 resample=- point_water_mm=474.5"
   })
 }
@@ -337,9 +340,42 @@ test "one crew's replies are the model's" {
   }))
 }
 
+type Restart = stop | crash | power_cut
+
+fn restart(how: Restart) {
+  match how {
+    :stop => send_sigterm()
+    :crash => kill()
+    :power_cut => power_loss()
+  }
+
+  start([])
+}
+
+// The model knows nothing of restarts, so no reply may show that there was one.
+test "one crew's replies are the model's across restarts" {
+  with_server(() => simulate(only: [], () => {
+    var expected = Model()
+    var steps = visits.map(visit => Step.open(visit, 2))
+    for how in Restart.all {
+      steps += List.filled_by(6, _ => random_step())
+      for step in steps { expect take_step("ann", step) == expected.handle(step) }
+      restart(how)
+      close("ann")
+
+      for step in visits.map(visit => Step.status(visit)) + [:finished(0)] {
+        expect take_step("ann", step) == expected.handle(step)
+      }
+
+      // The crew can't be sure that its last line arrived, so it sends that again.
+      steps = copy steps.last_items(1)
+    }
+  }))
+}
+
 fn expect_some_order_fits(crews: Size, steps_each: Size, points: Int) {
   var first = Model()
-  opening: Step = :open("rose", points)
+  opening: Step = :open(visits[0], points)
   expect take_step("lead", opening) == first.handle(opening)
 
   // With a slow disk, reports arrive while an earlier one is still being saved.

@@ -2,35 +2,35 @@
 // server's code. It keeps just the reports that it accepted, and works every reply out from those.
 import sim
 
-pub data Core { depth: Int, length: Int, grams: Int, area: Int }
+pub data Visit { course: Text, date: Text }
+pub data Core { depth: Int, length: Int, grams: Int, tare: Int, area: Int }
 
 pub type Step =
-  | open(course: Text, count: Int)
-  | sample(course: Text, point: Int, core: Core)
-  | lost(course: Text, point: Int)
-  | status(course: Text)
+  | open(visit: Visit, count: Int)
+  | sample(visit: Visit, point: Int, core: Core)
+  | lost(visit: Visit, point: Int)
+  | status(visit: Visit)
   | finished(after: Int)
 
-const date = "2027-01-07"
-const tare = 2_250
+fn Visit.words(self) -> Text { "{@course} {@date}" }
 
 pub fn Step.line(self) -> Text {
   match self {
-    :open(course, count) => "OPEN {course} {date} {count}"
-    :sample(course, point, Core { depth, length, grams, area }) =>
-      "SAMPLE {course} {date} {point} {depth} {length} {tare + grams} {tare} {area}"
-    :lost(course, point) => "LOST {course} {date} {point}"
-    :status(course) => "STATUS {course} {date}"
+    :open(visit, count) => "OPEN {visit.words()} {count}"
+    :sample(visit, point, Core { depth, length, grams, tare, area }) =>
+      "SAMPLE {visit.words()} {point} {depth} {length} {tare + grams} {tare} {area}"
+    :lost(visit, point) => "LOST {visit.words()} {point}"
+    :status(visit) => "STATUS {visit.words()}"
     :finished(after) => "FINISHED {after}"
   }
 }
 
 pub type Model {
-  counts: Map<Text, Int> = Map(),
-  valid: Map<(Text, Int), Core> = Map(),
-  short: Set<(Text, Int)> = Set(),
-  lost: Set<(Text, Int)> = Set(),
-  finished: List<Text> = [],
+  counts: Map<Visit, Int> = Map(),
+  valid: Map<(Visit, Int), Core> = Map(),
+  short: Set<(Visit, Int)> = Set(),
+  lost: Set<(Visit, Int)> = Set(),
+  finished: List<Visit> = [],
 }
 
 pub Model is Equal
@@ -40,8 +40,8 @@ pub fn Model.new() -> Model { Model {} }
 // Returns the reply. An error is just "ERR" and its name.
 pub fn Model.handle(edit self, step: Step) -> Text {
   reply = @reply_to(step)
-  for course, _ in @counts {
-    if @unsettled(course).is_empty() { _ = @finished.push_unique(course) }
+  for visit, _ in @counts {
+    if @unsettled(visit).is_empty() { _ = @finished.push_unique(visit) }
   }
 
   reply
@@ -49,25 +49,25 @@ pub fn Model.handle(edit self, step: Step) -> Text {
 
 fn Model.reply_to(edit self, step: Step) -> Text {
   match step {
-    :open(course, count) => {
-      if @counts.get_or_insert(course, count) != count { return "ERR conflict" }
-      @status(course)
+    :open(visit, count) => {
+      if @counts.get_or_insert(visit, count) != count { return "ERR conflict" }
+      @status(visit)
     }
-    :sample(course, point, core) => @sample(course, point, core)
-    :lost(course, point) => {
-      count = @counts.get(course) else return "ERR missing"
+    :sample(visit, point, core) => @sample(visit, point, core)
+    :lost(visit, point) => {
+      count = @counts.get(visit) else return "ERR missing"
       if point > count { return "ERR point" }
-      if @valid.has((course, point)) { return "ERR settled" }
-      @lost.add((course, point))
-      @status(course)
+      if @valid.has((visit, point)) { return "ERR settled" }
+      @lost.add((visit, point))
+      @status(visit)
     }
-    :status(course) => if @counts.has(course) { @status(course) } else { "ERR missing" }
+    :status(visit) => if @counts.has(visit) { @status(visit) } else { "ERR missing" }
     :finished(after) => {
       if after > @finished.size { return "ERR cursor" }
       var reply = "OK count={@finished.size - after}"
       for index in after..@finished.size {
-        course = @finished[index]
-        reply.add("\nnumber={index + 1} course={course} date={date} {@results(course)}")
+        visit = @finished[index]
+        reply.add("\nnumber={index + 1} course={visit.course} date={visit.date} {@results(visit)}")
       }
 
       reply
@@ -75,44 +75,44 @@ fn Model.reply_to(edit self, step: Step) -> Text {
   }
 }
 
-fn Model.sample(edit self, course: Text, point: Int, core: Core) -> Text {
+fn Model.sample(edit self, visit: Visit, point: Int, core: Core) -> Text {
   if core.length > core.depth { return "ERR overlong" }
   if core.grams < 0 { return "ERR underweight" }
   if core.grams * 1_000 > core.depth * core.area { return "ERR overweight" }
-  count = @counts.get(course) else return "ERR missing"
+  count = @counts.get(visit) else return "ERR missing"
   if point > count { return "ERR point" }
-  if @lost.has((course, point)) { return "ERR settled" }
-  if @valid.get((course, point)) is some(first) and first != core { return "ERR settled" }
+  if @lost.has((visit, point)) { return "ERR settled" }
+  if @valid.get((visit, point)) is some(first) and first != core { return "ERR settled" }
 
   var needed = 0
   while needed * 100 < core.depth * 90 { needed += 1 }
   if core.length < needed {
-    @short.add((course, point))
+    @short.add((visit, point))
     return "RESAMPLE point={point} min_core_mm={needed}"
   }
 
-  @valid[(course, point)] = core
-  "{@status(course)} point_water_mm={decimal(water_of(core))}"
+  @valid[(visit, point)] = core
+  "{@status(visit)} point_water_mm={decimal(water_of(core))}"
 }
 
-fn Model.unsettled(self, course: Text) -> List<Int> {
+fn Model.unsettled(self, visit: Visit) -> List<Int> {
   List
-    .filled_by(@counts.get(course) else 0, i => i + 1)
-    .filter(point => not @valid.has((course, point)) and not @lost.has((course, point)))
+    .filled_by(@counts.get(visit) else 0, i => i + 1)
+    .filter(point => not @valid.has((visit, point)) and not @lost.has((visit, point)))
 }
 
-fn Model.status(self, course: Text) -> Text {
-  left = @unsettled(course)
-  if left.is_empty() { return "COMPLETE {@results(course)}" }
-  unsampled = left.filter(point => not @short.has((course, point)))
-  short = left.filter(point => @short.has((course, point)))
+fn Model.status(self, visit: Visit) -> Text {
+  left = @unsettled(visit)
+  if left.is_empty() { return "COMPLETE {@results(visit)}" }
+  unsampled = left.filter(point => not @short.has((visit, point)))
+  short = left.filter(point => @short.has((visit, point)))
   "OK unsampled={with_commas(unsampled)} resample={with_commas(short)}"
 }
 
-fn Model.results(self, course: Text) -> Text {
+fn Model.results(self, visit: Visit) -> Text {
   var count = 0, depth = 0, water = 0
-  for (name, _), core in @valid {
-    if name != course { continue }
+  for (sampled, _), core in @valid {
+    if sampled != visit { continue }
     count += 1
     depth += core.depth * 10
     water += water_of(core)
@@ -121,7 +121,7 @@ fn Model.results(self, course: Text) -> Text {
   mean_depth: Text = if count == 0 { "-" } else { decimal(nearest(depth, count)) }
   mean_water: Text = if count == 0 { "-" } else { decimal(nearest(water, count)) }
   density: Text = if depth == 0 { "-" } else { "{nearest(water * 1_000, depth)}" }
-  lost = @lost.count(key => key.0 == course)
+  lost = @lost.count(key => key.0 == visit)
   "depth_mm={mean_depth} water_mm={mean_water} density_kg_m3={density} valid={count} lost={lost}"
 }
 
@@ -140,16 +140,23 @@ fn with_commas(points: [Int]) -> Text {
 
 // ## Random steps
 
-// There are few courses and points, so that crews often want the same one.
+// The last two each differ from the first in one way.
+pub const visits: List<Visit> = [
+  Visit { course: "rose", date: "2027-01-07" },
+  Visit { course: "alta", date: "2027-01-07" },
+  Visit { course: "rose", date: "2026-12-07" },
+]
+
+// There are few surveys and points, so that crews often want the same one.
 pub fn random_step() -> Step {
-  course: Text = if Sim.below(3) == 0 { "alta" } else { "rose" }
+  visit = visits[if Sim.below(3) == 0 { 1 + Sim.below(2) } else { 0 }]
   point = 1 + Sim.below(3)
   match Sim.below(10) {
-    0 | 1 => :open(course, point)
-    2 => :lost(course, point)
-    3 => :status(course)
+    0 | 1 => :open(visit, point)
+    2 => :lost(visit, point)
+    3 => :status(visit)
     4 => :finished(Sim.below(3))
-    else => :sample(course, point, random_core())
+    else => :sample(visit, point, random_core())
   }
 }
 
@@ -160,6 +167,7 @@ fn random_core() -> Core {
     depth,
     length: max(depth * 9 / 10 - 1 + Sim.below(4), 0),
     grams: if Sim.below(4) == 0 { 0 } else { Sim.below(600) - 10 },
+    tare: [10, 1_500, 2_250][Sim.below(3)],
     area: [1_117, 3_000, 4_000][Sim.below(3)],
   }
 }
