@@ -222,6 +222,53 @@ test "a line that's too long closes the connection" {
   })
 }
 
+fn is_closed(connection: Str) -> Bool { write_bytes(connection, "", 1s).is_closed() }
+
+test "a crew may be silent for up to 30 minutes, counted from its last line" {
+  with_server(() => {
+    _ = send("ann", "OPEN rose 2027-01-07 2")
+    wait(30m - 10s, jumps: 10)
+    expect send("ann", "LOST rose 2027-01-07 1") == "OK unsampled=2 resample=-"
+
+    wait(30m - 10s, jumps: 10)
+    expect not is_closed("ann")
+    goodbye = write_bytes("ann", "", 20s)
+    expect goodbye.is_closed() and goodbye.bytes().is_empty()
+    expect send("ann again", "STATUS rose 2027-01-07") == "OK unsampled=2 resample=-"
+  })
+}
+
+// Sends each piece and then pauses, and expects no reply yet.
+fn trickle(connection: Str, pieces: [Str], pause: Duration) {
+  for piece in pieces {
+    reply = write_bytes(connection, piece, pause)
+    expect reply.bytes().is_empty() and not reply.is_closed()
+  }
+}
+
+test "each line may take up to a minute to arrive, however long the crew was silent before it" {
+  with_server(() => {
+    _ = send("ann", "OPEN rose 2027-01-07 2")
+    wait(5m, jumps: 10)
+    for _ in 0..2 {
+      trickle("ann", ["LOST ", "rose ", "2027-01-07 "], 19s)
+      expect send("ann", "1") == "OK unsampled=2 resample=-"
+    }
+  })
+}
+
+test "a line that takes over a minute closes the connection, and isn't recorded" {
+  with_server(() => {
+    _ = send("ann", "OPEN rose 2027-01-07 2")
+    trickle("ann", ["LOST ", "rose ", "2027-01-07 "], 19s)
+
+    // All but the line's end has now arrived, so it would pass for a command.
+    goodbye = write_bytes("ann", "1", 6s)
+    expect goodbye.is_closed() and goodbye.bytes().is_empty()
+    expect send("bo", "STATUS rose 2027-01-07") == "OK unsampled=1,2 resample=-"
+  })
+}
+
 test "a shutdown doesn't wait for an idle crew" {
   with_server(() => {
     expect send("ann", "OPEN rose 2027-01-07 1").starts_with("OK ")

@@ -1,22 +1,30 @@
 #!/usr/bin/env python3
-"""Runs the built server on real sockets: many crews at once, the largest course, a kill and a stop.
+"""Runs the built server on real sockets: many crews at once, the largest course, a kill, too many
+connections and a stop.
 
 The test runner sets PROGRAM and PORT, and starts this in an empty folder.
 """
 import os
+import resource
 import socket
 import subprocess
+import time
 from concurrent.futures import ThreadPoolExecutor
 
 PORT = int(os.environ["PORT"])
 DATE = "2027-01-07"
 LARGEST_COURSE = "z" * 64
 CREWS = 50
+FEW_FILES = 128  # The server takes only as many connections as it has files for.
 
 
-def start_server():
+def allow_few_files():
+    resource.setrlimit(resource.RLIMIT_NOFILE, (FEW_FILES, FEW_FILES))
+
+
+def start_server(set_limits=None):
     command = [os.environ["PROGRAM"], "--listen", f"127.0.0.1:{PORT}", "--data", "data"]
-    server = subprocess.Popen(command, stdout=subprocess.PIPE, text=True)
+    server = subprocess.Popen(command, stdout=subprocess.PIPE, text=True, preexec_fn=set_limits)
     assert server.stdout.readline().startswith("listening on "), "the server didn't start"
     return server
 
@@ -32,6 +40,10 @@ class Client:
     def send(self, line):
         self.socket.sendall(f"{line}\r\n".encode())
         return self.read()
+
+    def close(self):
+        self.replies.close()
+        self.socket.close()
 
     def pull_all(self):
         rows = []
@@ -62,6 +74,37 @@ def finish_small_courses():
         assert client.send(f"LOST {course} {DATE} 1").startswith("COMPLETE ")
 
 
+def fill_with_crews():
+    """Connects crews until one is turned away. Returns those that got in, and that one's course."""
+    crews = []
+    for number in range(FEW_FILES):
+        client = Client()
+        reply = client.send(f"OPEN crew-{number} {DATE} 1")
+        if reply != "OK unsampled=1 resample=-":
+            assert reply == "ERR busy the server has too many connections", reply
+            assert client.replies.read() == "", "the connection wasn't closed"
+            return crews, f"crew-{number}"
+        crews.append(client)
+    raise AssertionError("no crew was turned away")
+
+
+def check_busy():
+    crews, refused_course = fill_with_crews()
+    assert len(crews) > 1
+
+    # Every crew that got in keeps its place, and the refused report wasn't recorded.
+    for client in crews:
+        assert client.send(f"STATUS {refused_course} {DATE}").startswith("ERR missing ")
+
+    # There's room again once the server has seen a crew leave.
+    crews.pop().close()
+    deadline = time.monotonic() + 30
+    while (reply := Client().send(f"OPEN {refused_course} {DATE} 1")).startswith("ERR busy "):
+        assert time.monotonic() < deadline, "the server stayed busy"
+        time.sleep(0.1)
+    assert reply == "OK unsampled=1 resample=-", reply
+
+
 server = start_server()
 try:
     with ThreadPoolExecutor(CREWS) as pool:
@@ -70,13 +113,16 @@ try:
 
     server.kill()
     server.wait()
-    server = start_server()
-    rows = Client().pull_all()
+    server = start_server(allow_few_files)
+    office = Client()
+    rows = office.pull_all()
     assert [row.split()[0] for row in rows] == [f"number={n}" for n in range(1, 152)]
     assert rows[0] == (
         f"number=1 course={LARGEST_COURSE} date={DATE} "
         "depth_mm=100000.0 water_mm=100000.0 density_kg_m3=1000 valid=1000 lost=0"
     ), rows[0]
+
+    check_busy()
 
     server.terminate()
     assert server.wait(30) == 0, "the server didn't stop cleanly"
