@@ -369,6 +369,59 @@ test "whatever fails, an acknowledged sample is kept, and sending it again lists
   })
 }
 
+// The three reports wait in line, so a fault can come before, during or after each one's save.
+test "whatever fails while three crews report at once, each acknowledged report is kept" {
+  with_server(() => {
+    // Each is a course, a report to it, the reply, and the course's status afterward.
+    owed = "OK unsampled=- resample=1"
+    all_lost = "COMPLETE depth_mm=- water_mm=- density_kg_m3=- valid=0 lost=1"
+    cases: [(Str, Str, Str, Str)] = [
+      ("rose", last_sample, completed, "COMPLETE {results}"),
+      ("alta", "LOST alta 2027-01-07 1", all_lost, all_lost),
+      (
+        "utah",
+        "SAMPLE utah 2027-01-07 1 9000 100 2300 2250 1117",
+        "RESAMPLE point=1 min_core_mm=8100",
+        owed,
+      ),
+    ]
+
+    for (course, _, _, _) in cases { _ = send("lead", "OPEN {course} 2027-01-07 1") }
+    replies = simulate(() => tasks.map(cases, ((course, report, _, _)) => send(course, report)))
+    power_loss()
+    start([])
+
+    for index, (course, report, acknowledged, status) in cases {
+      reply = replies[index]
+      seen = send("office", "STATUS {course} 2027-01-07")
+      was_dropped = seen == "OK unsampled=1 resample=-"
+      if reply.starts_with("ERR full ") {
+        expect was_dropped
+      } else if reply.is_empty() or reply.starts_with("ERR down ") {
+        expect was_dropped or seen == status
+      } else {
+        expect reply == acknowledged and seen == status
+      }
+
+      expect send("office", report) == acknowledged
+    }
+
+    pulled = send("office", "FINISHED 0")
+    expect pulled.starts_with("OK count=2\n")
+    expect pulled.count("course=rose ") == 1 and pulled.count("course=alta ") == 1
+  })
+}
+
+test "the earliest and latest dates are read back after a restart" {
+  with_server(() => {
+    date = each("0000-01-01", "1969-12-31", "9999-12-31")
+    _ = send("ann", "OPEN rose {date} 1")
+    _ = send("ann", "SAMPLE rose {date} 1 1500 1420 2780 2250 1117")
+    restart(:power_cut)
+    expect send("office", "FINISHED 0") == "OK count=1\nnumber=1 course=rose date={date} {results}"
+  })
+}
+
 // ## Against the model
 
 // Sends a step, and leaves the advice out of an error, as the model does.
