@@ -41,3 +41,5 @@ SPEC.md leaves these open. Each says what the program does today.
 - A survey's date is whatever the crew sends, and isn't compared with the clock.
 - Surveys are never removed. When memory or the disk is full, reports get `ERR full`, and queries
   go on.
+- When the server has all the connections that it can take, a newcomer may take the place of one
+  that hasn't yet sent a line. A crew that's between requests keeps its place.

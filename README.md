@@ -56,12 +56,10 @@ connection after `ERR unknown`, `ERR long` (a line over 1,024 bytes), `ERR busy`
 connections), 30 minutes of silence, or a line that takes over a minute to arrive.
 
 ## What's proved
-- No survey holds a core that's under 90% of its depth. A sample that's accepted is judged to need
-  a resample exactly when its core is that short.
-- A sample or a mark of lost changes only its own point. Unless its numbers are physically
-  impossible, it's accepted at any point that's unsampled or waiting for a resample. It never
-  changes one that's valid or lost.
-- A survey is complete exactly when no point is unsampled or waiting for a resample.
+**Samples and results**
+- No survey holds a core that's under 90% of its depth.
+- A survey is complete exactly when no point is unsampled or waiting for a resample. Until then, its
+  two lists have just the points in those states, once each and in order.
 - A point's water equivalent is its grams over its cutter's area, to the nearest tenth of a
   millimetre, with halves rounded up.
 - A course's depth and water equivalent are the means of its valid points, and its density is their
@@ -69,10 +67,35 @@ connections), 30 minutes of silence, or a line that takes over a minute to arriv
 - A course never has more water than snow, and its water equivalent is between its driest and its
   wettest valid point's.
 
-These rules are checked on every change, and nothing is saved if one is broken: a valid or lost
-point is never changed or removed, and a survey joins the finished list once, as it completes, and
-keeps its number.
+**Reports**
+- A report changes only the survey with its course and date, and a sample or a mark of lost changes
+  only its own point. A report that's refused changes nothing.
+- `OPEN` is accepted unless the survey has a different number of points. A sample whose numbers are
+  physically possible, or a mark of lost, is accepted at any point that's unsampled or waiting for a
+  resample. Saving either can still fail, as when the disk is full.
+- An accepted sample is answered with a resample request exactly when its core is short. The request
+  has that point, and the shortest core that would do. A valid sample is answered with its own water
+  equivalent, and its survey's progress.
+- An accepted report that's sent again straight away changes nothing, and gets the same answer.
+- One task makes every change, and it acknowledges a report only once the store says that it's saved.
 
-The rest is only tested. That includes reading requests, passing each to the right survey, the words
-and the lists of points in replies, paging, the log, that acknowledged reports survive a crash, and
-that concurrent crews' replies match some one-at-a-time order.
+**The office**
+- No change alters or removes a valid or lost point, or a finished survey's number. A survey gets
+  the next number as it completes, and at no other time. These are also checked on every change,
+  and nothing is saved if one is broken.
+- A finished survey never changes. The finished list has each one once, and nothing else.
+- A page has the next 100 on that list, or all that are left, each with its own results. So pulling
+  from 0 until a page is empty gets every finished survey exactly once.
+
+**Where the proofs stop.** They start from a request that has been parsed, and end at an answer that
+has yet to be put into words. They assume that Stet's store keeps rows as it says. What they say of
+the whole finished list is for data that this server wrote from empty, and isn't checked at startup.
+
+## What's only tested
+- Reading a line, carrying its answer back to the right crew, the words and digits of replies,
+  which `ERR` a refusal gets, and the log. A plain model checks the replies to random requests, on
+  several courses, dates and tubes, and across restarts.
+- That concurrent crews' replies match some one-at-a-time order.
+- That acknowledged reports survive a crash, a power failure or a bad disk, and that a report can be
+  sent again after one.
+- The limits on a line's length, on silence, on slow lines and on the number of connections.
