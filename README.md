@@ -77,7 +77,7 @@ connections), 30 minutes of silence, or a line that takes over a minute to arriv
   has that point, and the shortest core that would do. A valid sample is answered with its own water
   equivalent, and its survey's progress.
 - An accepted report that's sent again straight away changes nothing, and gets the same answer.
-- One task makes every change, and it acknowledges a report only once the store says that it's saved.
+- Only src/owner.stet changes the store, and it acknowledges a report only after a save succeeds.
 
 **The office**
 - No change alters or removes a valid or lost point, or a finished survey's number. A survey gets
@@ -92,9 +92,9 @@ has yet to be put into words. They assume that Stet's store keeps rows as it say
 the whole finished list is for data that this server wrote from empty, and isn't checked at startup.
 
 ## What's only tested
-- Reading a line, carrying its answer back to the right crew, the words and digits of replies,
-  which `ERR` a refusal gets, and the log. A plain model checks the replies to random requests, on
-  several courses, dates and tubes, and across restarts.
+- Reading a line, carrying the request to the store and its answer back to the right crew, the words
+  and digits of replies, which `ERR` a refusal gets, and the log. A plain model checks the replies
+  to random requests, on several courses, dates and tubes, and across restarts.
 - That concurrent crews' replies match some one-at-a-time order.
 - That acknowledged reports survive a crash, a power failure or a bad disk, and that a report can be
   sent again after one.
