@@ -314,6 +314,17 @@ test "a report that doesn't fit on the disk isn't recorded, and can be sent agai
   })
 }
 
+test "a saved sample that's sent again is acknowledged, even if the disk has filled since" {
+  with_server(() => {
+    _ = send("ann", "OPEN rose 2027-01-07 1")
+    expect send("ann", last_sample) == completed
+
+    set_disk_fault(:full)
+    expect send("bo", "OPEN alta 2027-01-07 1").starts_with("ERR full ")
+    expect send("ann again", last_sample) == completed
+  })
+}
+
 test "the office doesn't see a course until it's on disk, and a shutdown waits for it" {
   with_server(() => {
     _ = send("ann", "OPEN rose 2027-01-07 1")
