@@ -451,6 +451,21 @@ test "one crew's replies are the model's" {
   }))
 }
 
+test "on a full disk, only a report that has something new to save is refused" {
+  with_server(() => simulate(only: [], () => {
+    var expected = Model()
+    earlier = [Step.open(visits[0], 3)] + List.filled_by(8, _ => random_step())
+    for step in earlier { expect take_step("ann", step) == expected.handle(step) }
+
+    set_disk_fault(:full, optional: true)
+    for step in earlier + List.filled_by(4, _ => random_step()) {
+      var with_room = copy expected
+      reply = with_room.handle(step)
+      expect take_step("ann", step) == if with_room == expected { reply } else { "ERR full" }
+    }
+  }))
+}
+
 type Restart = stop | crash | power_cut
 
 fn restart(how: Restart) {

@@ -117,6 +117,9 @@ pub fn State.apply(edit self, report: Report) -> Outcome {
     @surveys.row(report.id) == earlier and identical(@finished, old @finished)
   }
 
+  // A report that leaves its survey as it was writes nothing, so it needs no room on the disk.
+  claim if @surveys.row(report.id) == earlier { identical(self, old self) }
+
   // A survey gets the next number as it completes, and no other report touches the list.
   claim if @finished_since(old self, report.id) {
     @finished.size() == (old @finished).size() + 1
