@@ -380,6 +380,16 @@ test "whatever fails, an acknowledged sample is kept, and sending it again lists
   })
 }
 
+// A repeat writes nothing, so it mustn't be acknowledged on the strength of a save that failed.
+test "whatever fails, a sample that's acknowledged at its second try is kept" {
+  with_server(() => {
+    _ = send("ann", "OPEN rose 2027-01-07 1")
+    replies = simulate(() => ["ann", "ann again"].map(crew => send(crew, last_sample)))
+    restart(:power_cut)
+    if replies.has(completed) { expect send("office", "FINISHED 0") == listed }
+  })
+}
+
 // The three reports wait in line, so a fault can come before, during or after each one's save.
 test "whatever fails while three crews report at once, each acknowledged report is kept" {
   with_server(() => {

@@ -146,18 +146,26 @@ fn State.act_on(edit self, report: Report) -> Outcome {
   match report.action {
     :open(count) => :noted(@open(report.id, count))
     :sample(number, sampled) => {
-      edit found = @surveys.get_to_edit(report.id) else fail Rejection.missing
-      match found.sample(number, sampled) {
+      var found = @surveys.get(report.id) else fail Rejection.missing
+      verdict = found.sample(number, sampled)
+      @put_if_changed(report.id, found)
+      match verdict {
         :valid => :sampled(sampled.water(), found.progress())
         :resample => :resample(number, sampled.shortest_valid_core())
       }
     }
     :mark_lost(number) => {
-      edit found = @surveys.get_to_edit(report.id) else fail Rejection.missing
+      var found = @surveys.get(report.id) else fail Rejection.missing
       found.mark_lost(number)
+      @put_if_changed(report.id, found)
       :noted(found.progress())
     }
   }
+}
+
+// The store saves any row that's put or edited in place, even if it's left as it was.
+fn State.put_if_changed(edit self, id: SurveyId, later: Survey) {
+  if @surveys.get(id) != later { @surveys.put(id, later) }
 }
 
 // Starts a survey, or joins one that another crew has started.
