@@ -41,6 +41,15 @@ test "a short core is sent back at once, and stays on the list until a valid one
   })
 }
 
+test "a core that fell out of the tube is sent back, though the scale reads under the tare" {
+  with_server(() => {
+    _ = send("ann", "OPEN rose 2027-01-07 2")
+    expect send("ann", "SAMPLE rose 2027-01-07 2 1500 0 2249 2250 1117")
+      == "RESAMPLE point=2 min_core_mm=1350"
+    expect send("bo", "STATUS rose 2027-01-07") == "OK unsampled=1 resample=2"
+  })
+}
+
 test "a course completes with its last valid sample, and its short cores aren't averaged" {
   with_server(() => {
     _ = send("ann", "OPEN rose 2027-01-07 2")
