@@ -20,6 +20,16 @@ test "finished surveys come 100 at a time" {
   expect state.finished_after(100).map(row => row.id) == [id_of("101")]
 }
 
+test "every short core forces a resample" (measured: reading.Measurements) {
+  reading.Measurements { depth, core, weight, tare, cutter_area } = measured
+  if 10 * core >= 9 * depth { return }
+
+  var state = State {}
+  tell(edit state, "OPEN rose 2027-01-07 1")
+  tell(edit state, "SAMPLE rose 2027-01-07 1 {depth} {core} {weight} {tare} {cutter_area}")
+  expect state.progress(id_of("rose")) == :open([], [1])
+}
+
 // Returns whether the rules allow an edit to a State in which alta is finished and rose is half
 // done.
 fn is_allowed(make_edit: fn(edit State) fails Rejection) -> Bool {
