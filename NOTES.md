@@ -11,7 +11,8 @@ SPEC.md leaves these open. Each says what the program does today.
 3. **Are impossible readings refused?** Yes, with nothing recorded: a weight under the tare, more
    water than the snow is deep, and a core longer than the snow is deep. The last is what a short
    core looks like when its depth and length are swapped. If crews do see cores that are a little
-   too long, this needs a tolerance.
+   too long, this needs a tolerance. A short core's weights aren't checked, since it always gets a
+   resample request.
 4. **May a point be marked lost without a short core first?** Yes, since a crew may be unable to
    reach it. If every point is lost, the course is complete and has no averages.
 5. **What is a course's density?** Its total water over its total depth, and not the mean of the

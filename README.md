@@ -70,9 +70,10 @@ connections), 30 minutes of silence, or a line that takes over a minute to arriv
 **Reports**
 - A report changes only the survey with its course and date, and a sample or a mark of lost changes
   only its own point. A report that's refused changes nothing.
-- `OPEN` is accepted unless the survey has a different number of points. A sample whose numbers are
-  physically possible, or a mark of lost, is accepted at any point that's unsampled or waiting for a
-  resample. Saving either can still fail, as when the disk is full.
+- `OPEN` is accepted unless the survey has a different number of points. A point that's unsampled or
+  waiting for a resample accepts a mark of lost, and any short core. It accepts any other sample,
+  unless the core is longer than the depth, the weight is under the tare, or there's more water than
+  snow. Saving a report can still fail, as when the disk is full.
 - An accepted sample is answered with a resample request exactly when its core is short. The request
   has that point, and the shortest core that would do. A valid sample is answered with its own water
   equivalent, and its survey's progress.

@@ -50,6 +50,21 @@ test "a core that fell out of the tube is sent back, though the scale reads unde
   })
 }
 
+test "a core that isn't short is refused if its numbers can't be true" {
+  with_server(() => {
+    _ = send("ann", "OPEN rose 2027-01-07 1")
+    for (numbers, name) in [
+      ("1 1000 1500 2780 2250 1117", "overlong"),
+      ("1 1500 1420 2250 2780 1117", "underweight"),
+      ("1 1500 1420 27800 2250 1117", "overweight"),
+    ] {
+      expect send("ann", "SAMPLE rose 2027-01-07 {numbers}").starts_with("ERR {name} ")
+    }
+
+    expect send("bo", "STATUS rose 2027-01-07") == "OK unsampled=1 resample=-"
+  })
+}
+
 test "a course completes with its last valid sample, and its short cores aren't averaged" {
   with_server(() => {
     _ = send("ann", "OPEN rose 2027-01-07 2")

@@ -76,13 +76,13 @@ fn Model.reply_to(edit self, step: Step) -> Text {
 }
 
 fn Model.sample(edit self, visit: Visit, point: Int, core: Core) -> Text {
+  count = @counts.get(visit) else return "ERR missing"
   if core.length > core.depth { return "ERR overlong" }
   if core.length * 100 >= core.depth * 90 {
     if core.grams < 0 { return "ERR underweight" }
     if core.grams * 1_000 > core.depth * core.area { return "ERR overweight" }
   }
 
-  count = @counts.get(visit) else return "ERR missing"
   if point > count { return "ERR point" }
   if @lost.has((visit, point)) { return "ERR settled" }
   if @valid.get((visit, point)) is some(first) and first != core { return "ERR settled" }

@@ -2,7 +2,7 @@
 must not panic
 
 import time
-import ./reading { Grams, Measurements, Millimetres, Reading, SquareMillimetres }
+import ./reading { Grams, Measurements, Millimetres, SquareMillimetres }
 import ./rejection { Rejection }
 import ./survey { CourseName, PointCount, PointNumber, SurveyId }
 
@@ -11,7 +11,7 @@ pub type Request = report(Report) | status(SurveyId) | finished(after: Size)
 // Something that a crew tells the server about a survey.
 pub data Report { id: SurveyId, action: Action }
 
-pub type Action = open(PointCount) | sample(PointNumber, Reading) | mark_lost(PointNumber)
+pub type Action = open(PointCount) | sample(PointNumber, Measurements) | mark_lost(PointNumber)
 
 pub fn parse(line: [u8]) -> Request fails Rejection {
   text = line.utf8() else fail Rejection.unknown
@@ -28,7 +28,7 @@ pub fn parse(line: [u8]) -> Request fails Rejection {
         cutter_area: parse_area(area),
       }
 
-      :report(Report { id, action: :sample(number, Reading(measured)) })
+      :report(Report { id, action: :sample(number, measured) })
     }
     ["LOST", course, date, point] =>
       :report(Report { id: parse_id(course, date), action: :mark_lost(parse_point(point)) })

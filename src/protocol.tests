@@ -45,9 +45,6 @@ test "SAMPLE says which argument is wrong" {
     ("1 1500 1420 2780 x 1117", "weight"),
     ("1 1500 1420 2780 2250 0", "area"),
     ("1 1500 1420 2780 2250 100001", "area"),
-    ("1 1000 1500 2780 2250 1117", "overlong"),
-    ("1 1500 1420 2250 2780 1117", "underweight"),
-    ("1 1500 1420 27800 2250 1117", "overweight"),
   ] {
     expect rejection_of("SAMPLE rose 2027-01-07 {numbers}") == expected
   }

@@ -25,7 +25,24 @@ pub data Measurements {
   cutter_area: SquareMillimetres,
 }
 
-// Measurements that are physically possible. The core may still be too short to use.
+// The shortest core that can be used in snow of this depth.
+pub fn Measurements.shortest_valid_core(self) -> Millimetres {
+  claim 100 * (result - 1) < 90 * @depth <= 100 * result
+
+  (9 * @depth).ceil_div(10)
+}
+
+pub fn Measurements.is_short(self) -> Bool {
+  claim result == (100 * @core < 90 * @depth)
+
+  @core < @shortest_valid_core()
+}
+
+pub spec fn Measurements.are_possible(self) -> Bool {
+  @core <= @depth and 0 <= (@weight - @tare) * 1_000 <= @depth * @cutter_area
+}
+
+// Measurements that are physically possible, and so have a water equivalent.
 pub type Reading { pub readonly measured: Measurements }
   where measured.core <= measured.depth
     and measured.tare <= measured.weight
@@ -35,9 +52,7 @@ pub Reading is store.Row, Equal
 
 pub fn Reading.new(measured: Measurements) -> Reading fails Rejection {
   claim if succeeds { result.measured == measured }
-  claim succeeds
-    == (measured.core <= measured.depth
-      and 0 <= (measured.weight - measured.tare) * 1_000 <= measured.depth * measured.cutter_area)
+  claim succeeds == measured.are_possible()
 
   if measured.core > measured.depth { fail Rejection.overlong }
   if measured.weight < measured.tare { fail Rejection.underweight }
@@ -45,19 +60,6 @@ pub fn Reading.new(measured: Measurements) -> Reading fails Rejection {
   water_volume = (measured.weight - measured.tare) * 1_000
   if water_volume > measured.depth * measured.cutter_area { fail Rejection.overweight }
   Reading { measured }
-}
-
-// The shortest core that can be used in snow of this depth.
-pub fn Reading.shortest_valid_core(self) -> Millimetres {
-  claim 100 * (result - 1) < 90 * @measured.depth <= 100 * result
-
-  (9 * @measured.depth).ceil_div(10)
-}
-
-pub fn Reading.is_short(self) -> Bool {
-  claim result == (100 * @measured.core < 90 * @measured.depth)
-
-  @measured.core < @shortest_valid_core()
 }
 
 // The depth of water that the core would melt to.

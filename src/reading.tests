@@ -1,5 +1,5 @@
-fn core_of(depth: Millimetres, core: Millimetres) -> Reading {
-  Reading(Measurements { depth, core, weight: 2_250, tare: 2_250, cutter_area: 1_117 })
+fn core_of(depth: Millimetres, core: Millimetres) -> Measurements {
+  Measurements { depth, core, weight: 2_250, tare: 2_250, cutter_area: 1_117 }
 }
 
 fn water_of(grams: u16, cutter_area: SquareMillimetres) -> Tenths {

@@ -6,7 +6,7 @@ import server/store
 import ./protocol { Action, Report }
 import ./reading
 import ./rejection { Rejection }
-import ./survey { Point, PointCount, PointNumber, Progress, Summary, Survey, SurveyId }
+import ./survey { PointCount, PointNumber, Progress, Summary, Survey, SurveyId }
 
 const page_size = 100
 
@@ -145,13 +145,13 @@ fn State.act_on(edit self, report: Report) -> Outcome {
 
   match report.action {
     :open(count) => :noted(@open(report.id, count))
-    :sample(number, sampled) => {
+    :sample(number, measured) => {
       var found = @surveys.get(report.id) else fail Rejection.missing
-      verdict = found.sample(number, sampled)
+      verdict = found.sample(number, measured)
       @put_if_changed(report.id, found)
       match verdict {
-        :valid => :sampled(sampled.water(), found.progress())
-        :resample => :resample(number, sampled.shortest_valid_core())
+        :valid(kept) => :sampled(kept.water(), found.progress())
+        :resample => :resample(number, measured.shortest_valid_core())
       }
     }
     :mark_lost(number) => {
@@ -176,21 +176,12 @@ fn State.open(edit self, id: SurveyId, count: PointCount) -> Progress {
   found.progress()
 }
 
-// What a sample makes of its point.
-spec fn point_after(sampled: reading.Reading) -> Point {
-  if 100 * sampled.measured.core < 90 * sampled.measured.depth {
-    :needs_resample
-  } else {
-    :valid(sampled)
-  }
-}
-
 // `earlier` is the survey that the report names, or none if it hasn't been opened.
 spec fn is_acceptable(action: Action, earlier: Survey?) -> Bool {
   found = earlier else return action is :open(_)
   match action {
     :open(count) => found.points.size == count
-    :sample(number, sampled) => found.allows(number, point_after(sampled))
+    :sample(number, measured) => found.allows_sample(number, measured)
     :mark_lost(number) => found.allows(number, :lost)
   }
 }
@@ -203,7 +194,7 @@ spec fn is_recorded(action: Action, earlier: Survey?, later: Survey) -> Bool {
 
   match action {
     :open(_) => later == found
-    :sample(number, sampled) => later.is_changed_only_at(found, number, point_after(sampled))
+    :sample(number, measured) => later.records_sample(found, number, measured)
     :mark_lost(number) => later.is_changed_only_at(found, number, :lost)
   }
 }
@@ -211,11 +202,10 @@ spec fn is_recorded(action: Action, earlier: Survey?, later: Survey) -> Bool {
 // A short core gets a request to resample that point. Any other report gets the survey's progress
 // as the report left it, and a valid sample gets its own water equivalent too.
 spec fn is_answered(action: Action, later: Survey, outcome: Outcome) -> Bool {
-  :sample(number, sampled) =
+  :sample(number, measured) =
     action else return outcome is :noted(progress) and progress == later.progress()
 
-  measured = sampled.measured
-  if point_after(sampled) is :needs_resample {
+  if 100 * measured.core < 90 * measured.depth {
     outcome is :resample(point, shortest_core)
       and point == number
       and 100 * (shortest_core - 1) < 90 * measured.depth <= 100 * shortest_core

@@ -5,7 +5,7 @@ must not panic
 import time
 import server/store
 import ./averages { Averages }
-import ./reading { Reading }
+import ./reading { Measurements, Reading }
 import ./rejection { Rejection }
 
 pub const max_points = 1_000
@@ -42,24 +42,25 @@ pub fn Survey.new(count: PointCount) -> Survey {
   Survey { points: List.filled(count, Point.unsampled) }
 }
 
-pub type Verdict = valid | resample
+pub type Verdict = valid(Reading) | resample
 
-pub fn Survey.sample(edit self, number: PointNumber, sampled: Reading) -> Verdict fails Rejection {
-  spec is_short = 100 * sampled.measured.core < 90 * sampled.measured.depth
-  spec point = if is_short { Point.needs_resample } else { Point.valid(sampled) }
-
-  claim if succeeds { (result is :resample) == is_short }
-  claim succeeds == (old self).allows(number, point)
-  claim if succeeds { @is_changed_only_at(old self, number, point) }
+// A short core's weight is never used, so it's sent back without looking at that.
+pub fn Survey.sample(edit self, number: PointNumber, measured: Measurements) -> Verdict
+    fails Rejection {
+  claim if succeeds { (result is :resample) == measured.is_short() }
+  claim if succeeds and result is :valid(used) { used.measured == measured }
+  claim succeeds == (old self).allows_sample(number, measured)
+  claim if succeeds { @records_sample(old self, number, measured) }
   claim if fails { self == old self }
 
-  if sampled.is_short() {
+  if measured.is_short() {
     @set(number, :needs_resample)
-    :resample
-  } else {
-    @set(number, :valid(sampled))
-    :valid
+    return :resample
   }
+
+  kept = Reading(measured)
+  @set(number, :valid(kept))
+  :valid(kept)
 }
 
 pub fn Survey.mark_lost(edit self, number: PointNumber) fails Rejection {
@@ -72,7 +73,7 @@ pub fn Survey.mark_lost(edit self, number: PointNumber) fails Rejection {
 
 // Setting a point to what it already is succeeds, so that a report can be sent twice.
 fn Survey.set(edit self, number: PointNumber, point: Point) fails Rejection {
-  proved require if point is :valid(kept) { not kept.is_short() }
+  proved require if point is :valid(kept) { not kept.measured.is_short() }
 
   current = @points.get(number - 1) else fail Rejection.point
   if current.is_settled() and current != point { fail Rejection.settled }
@@ -96,6 +97,30 @@ pub fn Survey.keeps_settled_points_of(self, earlier: Survey) -> Bool {
 pub spec fn Survey.allows(self, number: Int, point: Point) -> Bool {
   @points.get(number - 1) is some(current)
     and (current is :unsampled | :needs_resample or current == point)
+}
+
+// A point that needs a visit takes any short core, and any other sample that's possible.
+pub spec fn Survey.allows_sample(self, number: Int, measured: Measurements) -> Bool {
+  match @points.get(number - 1) {
+    some(:unsampled | :needs_resample) => measured.is_short() or measured.are_possible()
+    some(:valid(kept)) => kept.measured == measured
+    some(:lost) | none => false
+  }
+}
+
+pub spec fn Survey.records_sample(
+  self,
+  before: Survey,
+  number: Int,
+  measured: Measurements,
+) -> Bool {
+  point = @points.get(number - 1) else return false
+  @is_changed_only_at(before, number, point)
+    and if measured.is_short() {
+      point is :needs_resample
+    } else {
+      point is :valid(kept) and kept.measured == measured
+    }
 }
 
 pub spec fn Survey.is_changed_only_at(self, before: Survey, number: Int, point: Point) -> Bool {
@@ -148,7 +173,7 @@ fn Survey.summary(self) -> Summary {
 
 fn Survey.valid_readings(self) -> List<Reading> {
   claim result.size == @points.count(point => point is :valid(_))
-  claim every kept in result { @points.has(:valid(kept)) and not kept.is_short() }
+  claim every kept in result { @points.has(:valid(kept)) and not kept.measured.is_short() }
 
   // Each valid point counts once.
   claim result.sum(kept => kept.water())
