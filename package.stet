@@ -6,3 +6,5 @@ limits src/main.stet
   may read $BACKUP_SENT
   may edit $--data, data
   nobody may use saved_state.Tx.skip_proof
+  nobody may use saved_state.Tx.dry_run
+  nobody may use saved_state.Tx.rollback
