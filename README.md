@@ -11,6 +11,10 @@ It saves its data in that folder, and logs resample requests and completed cours
 error. There's no sign-in, so listen only on a network that you trust. NOTES.md has the open
 questions.
 
+If the folder is missing, the server starts with no data, so after the first run set `DATA_THERE=1`
+to have it refuse instead. After a restore from a backup, have the office pull again from 0, or it
+may miss courses without warning.
+
 ## A session
 Connect with `nc 127.0.0.1 7000`, and type what follows each `>`.
 
@@ -51,9 +55,10 @@ area is whole square millimetres (up to 100,000, and a Federal sampler's is 1117
 | `ERR name advice` | The request was refused. src/rejection.stet lists the names |
 
 A report is on disk before it's acknowledged. If you get `ERR down` or no reply, send the same line
-again, which is always safe. Any other error means that nothing was recorded. The server closes the
-connection after `ERR unknown`, `ERR long` (a line over 1,024 bytes), `ERR busy` (too many
-connections), 30 minutes of silence, or a line that takes over a minute to arrive.
+again, which is always safe. Any other error means that the line changed nothing. The server closes
+the connection after `ERR unknown` (which a blank line gets too), `ERR long` (a line over 1,024
+bytes), `ERR busy` (too many connections), 30 minutes of silence, or a line that takes over a minute
+to arrive.
 
 ## What's proved
 **Samples and results**
@@ -78,6 +83,7 @@ connections), 30 minutes of silence, or a line that takes over a minute to arriv
   has that point, and the shortest core that would do. A valid sample is answered with its own water
   equivalent, and its survey's progress.
 - An accepted report that's sent again straight away changes nothing, and gets the same answer.
+- A report that leaves its survey as it was has nothing to save.
 - Only src/owner.stet changes the store, and it acknowledges a report only after a save succeeds.
 
 **The office**
@@ -98,5 +104,5 @@ the whole finished list is for data that this server wrote from empty, and isn't
   to random requests, on several courses, dates and tubes, and across restarts.
 - That concurrent crews' replies match some one-at-a-time order.
 - That acknowledged reports survive a crash, a power failure or a bad disk, and that a report can be
-  sent again after one.
+  sent again after one, or while the disk is full.
 - The limits on a line's length, on silence, on slow lines and on the number of connections.
