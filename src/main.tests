@@ -65,6 +65,24 @@ test "a core that isn't short is refused if its numbers can't be true" {
   })
 }
 
+const tare_typed_twice = "SAMPLE rose 2027-01-07 2 1600 1510 2250 2250 1117"
+
+test "deep snow that weighs nothing is refused, and the crew can then send the right weight" {
+  with_server(() => {
+    _ = send("ann", "OPEN rose 2027-01-07 2")
+    _ = send("ann", "SAMPLE rose 2027-01-07 1 1500 1420 2780 2250 1117")
+    since = checkpoint()
+    expect send("ann", tare_typed_twice)
+      == "ERR light that's too light for snow so deep, so check the weight and the tare"
+    expect send("ann", "STATUS rose 2027-01-07") == "OK unsampled=2 resample=-"
+    expect send("ann", "FINISHED 0") == "OK count=0"
+    expect since.log_lines().is_empty()
+
+    expect send("ann", "SAMPLE rose 2027-01-07 2 1600 1510 2830 2250 1117")
+      == "COMPLETE depth_mm=1550.0 water_mm=496.9 density_kg_m3=321 valid=2 lost=0 point_water_mm=519.2"
+  })
+}
+
 test "a course completes with its last valid sample, and its short cores aren't averaged" {
   with_server(() => {
     _ = send("ann", "OPEN rose 2027-01-07 2")
