@@ -94,6 +94,10 @@ fn Model.sample(edit self, visit: Visit, point: Int, core: Core) -> Text {
     return "RESAMPLE point={point} min_core_mm={needed}"
   }
 
+  // A kilogram is 1,000 grams, and a cubic metre is 1,000,000,000 cubic millimetres.
+  is_light = core.grams * 1_000_000_000 < 20 * 1_000 * core.depth * core.area
+  if core.depth >= 300 and is_light and not @valid.has((visit, point)) { return "ERR light" }
+
   @valid[(visit, point)] = core
   "{@status(visit)} point_water_mm={decimal(water_of(core))}"
 }
@@ -163,14 +167,20 @@ pub fn random_step() -> Step {
   }
 }
 
-// Most are near 90%, and a few are impossible. With an area of 4,000, an odd weight gives a half.
+// Most are near 90%, some are near 20 kg/m3, and a few are impossible. With an area of 4,000, an
+// odd weight gives a half.
 fn random_core() -> Core {
-  depth = [0, 10, 999, 1_000, 1_001, 2_345][Sim.below(6)]
+  depth = [0, 10, 299, 300, 999, 1_000, 1_001, 2_345][Sim.below(8)]
+  area = [1_117, 3_000, 4_000][Sim.below(3)]
   Core {
     depth,
     length: max(depth * 9 / 10 - 1 + Sim.below(4), 0),
-    grams: if Sim.below(4) == 0 { 0 } else { Sim.below(600) - 10 },
+    grams: match Sim.below(5) {
+      0 => 0
+      1 => depth * area / 50_000 - 1 + Sim.below(3)
+      else => Sim.below(600) - 10
+    },
     tare: [10, 1_500, 2_250][Sim.below(3)],
-    area: [1_117, 3_000, 4_000][Sim.below(3)],
+    area,
   }
 }

@@ -42,6 +42,11 @@ pub spec fn Measurements.are_possible(self) -> Bool {
   @core <= @depth and 0 <= (@weight - @tare) * 1_000 <= @depth * @cutter_area
 }
 
+// At 20 kg/m3, a gram of snow fills 50,000 cubic millimetres.
+pub spec fn Measurements.are_dense_enough(self) -> Bool {
+  @depth < 300 or (@weight - @tare) * 50_000 >= @depth * @cutter_area
+}
+
 // Measurements that are physically possible, and so have a water equivalent.
 pub type Reading { pub readonly measured: Measurements }
   where measured.core <= measured.depth

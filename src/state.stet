@@ -56,6 +56,7 @@ pub State is saved_state.Stored {
 
     if not tx.skips_proof {
       proved require if before.lists_each_once() { after.lists_each_once() }
+      proved require after.adds_no_light_sample_to(before)
     }
   }
 }
@@ -77,6 +78,20 @@ spec fn State.lists_each_once(self) -> Bool {
     and (every first: Size, second: Size {
       if @finished.row(first) is some(id) and @finished.row(second) == id { first == second }
     })
+}
+
+// **Light samples.** No point in snow of 300 mm or more becomes valid at under 20 kg/m3. This is a
+// rule for changes and not a claim on Survey, since saved data may hold such a sample.
+spec fn State.adds_no_light_sample_to(self, before: State) -> Bool {
+  every id: SurveyId {
+    if @surveys.row(id) is some(later) {
+      every index, point in later.points {
+        if point is :valid(kept) and not kept.measured.are_dense_enough() {
+          before.surveys.row(id) is some(earlier) and earlier.points.get(index) == some(point)
+        }
+      }
+    }
+  }
 }
 
 fn State.finished_since(self, before: State, id: SurveyId) -> Bool {

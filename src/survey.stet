@@ -53,6 +53,11 @@ pub fn Survey.sample(edit self, number: PointNumber, measured: Measurements) -> 
   claim if succeeds { @records_sample(old self, number, measured) }
   claim if fails { self == old self }
 
+  // No new sample passes deep snow off as dry ground. Water is in tenths of a millimetre.
+  claim if succeeds and result is :valid(used) and self != old self and measured.depth >= 300 {
+    used.water() >= measured.depth / 5
+  }
+
   if measured.is_short() {
     @set(number, :needs_resample)
     return :resample
