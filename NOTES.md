@@ -16,9 +16,7 @@ SPEC.md leaves these open. Each says what the program does today.
    the tare, more water than the snow is deep, and a core longer than the snow is deep. The last is
    what a short core looks like when its depth and length are swapped. If crews do see cores that
    are a little too long, this needs a tolerance. A short core's weights aren't checked, since it
-   always gets a resample request. **There's no lowest density.** If a crew types the tare twice,
-   1,500 mm of snow is averaged as 0.0 mm of water, for good. A floor would stop that, but could
-   refuse a dusting that's too light for the scale.
+   always gets a resample request. Deep snow that's too light is refused too (rule 7).
 4. **May a point be marked lost without a short core first?** Yes, since a crew may be unable to
    reach it. If every point is lost, the course is complete and has no averages.
 5. **What is a course's density?** Its total water over its total depth, and not the mean of the
@@ -35,16 +33,21 @@ SPEC.md leaves these open. Each says what the program does today.
 
 ## Rules that must always hold
 1. A core shorter than 90% of its snow depth is never averaged, and the crew is told at once to
-   resample there.
+   resample there. At a point that still needs a visit, that holds whatever the core weighs.
 2. A course isn't complete until every point has a valid sample or has been marked lost.
 3. A point's water equivalent is exact to the tenth of a millimetre, with halves rounded up, and a
    course's is the mean of its valid points.
 4. However crews' reports overlap, every reply matches some order of handling them one at a time.
-5. A report that was acknowledged is never lost or overwritten, even by a crash or a power failure.
+5. A report that was acknowledged is never lost or overwritten, even by a crash or a power failure,
+   and it's always safe to send it again.
 6. The office gets every finished course exactly once, and a finished course never changes.
+7. No new sample of snow 300 mm deep or more is averaged if it's under 20 kg/m3.
 
 ## Other rules
 - A core of exactly 90% is valid.
+- `ERR light` is the last check of a sample, and only for one that would become a point's first
+  valid one. Nothing is recorded or logged, so it's the answer on a full disk too.
+- A light sample that's already in the saved data stays valid, is averaged, and can be sent again.
 - Bare ground (no depth, no core, and a weight equal to the tare) is a valid point, and counts as
   zero in the averages.
 - A course's water equivalent is the mean of the points' rounded values, which are the ones that

@@ -54,6 +54,12 @@ area is whole square millimetres (up to 100,000, and a Federal sampler's is 1117
 | `COMPLETE …` | These are the survey's results. A dash is a figure that doesn't exist, as when every point is lost |
 | `ERR name advice` | The request was refused. src/rejection.stet lists the names |
 
+Where the snow is 300 mm deep or more, a sample under 20 kg/m3 gets `ERR light`. Check its weight
+and tare, and send the right ones. That density is the weight less the tare, over the depth (not the
+core's length) times the area, with no rounding, and exactly 20 is accepted. Under 300 mm there's no
+floor, since a dusting may be too light for the scale, so a tare that's typed twice there is averaged
+as no water. A short core gets `RESAMPLE` whatever it weighs.
+
 A report is on disk before it's acknowledged. If you get `ERR down` or no reply, send the same line
 again, which is always safe. Any other error means that the line changed nothing. The server closes
 the connection after `ERR unknown` (which a blank line gets too), `ERR long` (a line over 1,024
@@ -63,6 +69,8 @@ to arrive.
 ## What's proved
 **Samples and results**
 - No survey holds a core that's under 90% of its depth.
+- No change adds a valid sample that's 300 mm deep or more and under 20 kg/m3. One that's already in
+  the saved data stays valid, and is still averaged.
 - A survey is complete exactly when no point is unsampled or waiting for a resample. Until then, its
   two lists have just the points in those states, once each and in order.
 - A point's water equivalent is its grams over its cutter's area, to the nearest tenth of a
@@ -77,8 +85,9 @@ to arrive.
   only its own point. A report that's refused changes nothing.
 - `OPEN` is accepted unless the survey has a different number of points. A point that's unsampled or
   waiting for a resample accepts a mark of lost, and any short core. It accepts any other sample,
-  unless the core is longer than the depth, the weight is under the tare, or there's more water than
-  snow. Saving a report can still fail, as when the disk is full.
+  unless the core is longer than the depth, the weight is under the tare, there's more water than
+  snow, or it's 300 mm deep or more and under 20 kg/m3. A valid point accepts the very same numbers
+  again, however light, and no others. Saving a report can still fail, as when the disk is full.
 - An accepted sample is answered with a resample request exactly when its core is short. The request
   has that point, and the shortest core that would do. A valid sample is answered with its own water
   equivalent, and its survey's progress.

@@ -83,6 +83,53 @@ test "deep snow that weighs nothing is refused, and the crew can then send the r
   })
 }
 
+test "the lowest density is exactly 20 kg/m3, by the depth and not the core's length" {
+  with_server(() => {
+    _ = send("ann", "OPEN alta 2027-01-07 3")
+    expect send("ann", "SAMPLE alta 2027-01-07 1 1500 1420 2283 2250 1117")
+      .starts_with("ERR light ")
+    expect send("ann", "SAMPLE alta 2027-01-07 1 1500 1420 2284 2250 1117")
+      == "OK unsampled=2,3 resample=- point_water_mm=30.4"
+    expect send("ann", "SAMPLE alta 2027-01-07 2 1001 1001 2270 2250 1000")
+      .starts_with("ERR light ")
+    expect send("ann", "SAMPLE alta 2027-01-07 2 1000 1000 2270 2250 1000")
+      == "OK unsampled=3 resample=- point_water_mm=20.0"
+  })
+}
+
+test "a resample request and every other refusal come before ERR light" {
+  with_server(() => {
+    _ = send("ann", "OPEN alta 2027-01-07 3")
+    _ = send("ann", "SAMPLE alta 2027-01-07 1 1500 1420 2284 2250 1117")
+    _ = send("ann", "LOST alta 2027-01-07 2")
+    expect send("ann", "SAMPLE alta 2027-01-07 3 1600 1300 2250 2250 1117")
+      == "RESAMPLE point=3 min_core_mm=1440"
+    for (arguments, name) in [
+      ("alta 2027-01-07 3 1600 1510 2250 2250 1117", "light"),
+      ("alta 2027-01-07 1 1500 1420 2250 2250 1117", "settled"),
+      ("alta 2027-01-07 2 1500 1420 2250 2250 1117", "settled"),
+      ("alta 2027-01-07 4 1500 1420 2250 2250 1117", "point"),
+      ("utah 2027-01-07 1 1500 1420 2250 2250 1117", "missing"),
+      ("alta 2027-01-07 3 1500 1420 2249 2250 1117", "underweight"),
+      ("alta 2027-01-07 3 1500 1501 2250 2250 1117", "overlong"),
+    ] {
+      expect send("ann", "SAMPLE {arguments}").starts_with("ERR {name} ")
+      expect send("ann", "STATUS alta 2027-01-07") == "OK unsampled=- resample=3"
+    }
+  })
+}
+
+test "snow under 300 mm deep may weigh nothing" {
+  with_server(() => {
+    _ = send("ann", "OPEN flat 2027-01-07 2")
+    expect send("ann", "SAMPLE flat 2027-01-07 1 300 300 2250 2250 1117").starts_with("ERR light ")
+    expect send("ann", "SAMPLE flat 2027-01-07 1 299 299 2250 2250 1117")
+      == "OK unsampled=2 resample=- point_water_mm=0.0"
+    expect send("ann", "SAMPLE flat 2027-01-07 2 0 0 2250 2250 1117")
+      == "COMPLETE depth_mm=149.5 water_mm=0.0 density_kg_m3=0 valid=2 lost=0 point_water_mm=0.0"
+  })
+}
+
 test "a course completes with its last valid sample, and its short cores aren't averaged" {
   with_server(() => {
     _ = send("ann", "OPEN rose 2027-01-07 2")

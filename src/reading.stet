@@ -16,6 +16,11 @@ pub type Tenths = Int where 0 <= it <= 1_000_000
 // millimetre.
 const tenths_per_gram = 10_000
 
+// No snow is lighter than this, in kg/m3. It's only asked of snow from this depth on, since a
+// dusting may be too light for the scale.
+const min_density = 20
+const min_depth_for_density = 300
+
 // The numbers as the crew sent them. `weight` is the tube with its core, and `tare` is the tube.
 pub data Measurements {
   depth: Millimetres,
@@ -65,6 +70,15 @@ pub fn Reading.new(measured: Measurements) -> Reading fails Rejection {
   water_volume = (measured.weight - measured.tare) * 1_000
   if water_volume > measured.depth * measured.cutter_area { fail Rejection.overweight }
   Reading { measured }
+}
+
+// Whether it weighs too little for its depth, as when the tare is typed twice.
+pub fn Reading.is_light(self) -> Bool {
+  claim result == not @measured.are_dense_enough()
+
+  // A gram in each cubic millimetre is 1,000,000 kg/m3.
+  Measurements { depth, weight, tare, cutter_area, .. } = @measured
+  depth >= min_depth_for_density and (weight - tare) * 1_000_000 < min_density * depth * cutter_area
 }
 
 // The depth of water that the core would melt to.

@@ -16,6 +16,7 @@ pub table Rejection | advice: Str {
   overlong          | "the core is longer than the snow is deep"
   underweight       | "the weight is less than the tare"
   overweight        | "that's more water than the snow is deep"
+  light             | "that's too light for snow so deep, so check the weight and the tare"
   full              | "the server has no room, so nothing was recorded"
   down              | "it may not have been recorded, so send it again"
 }

@@ -76,12 +76,15 @@ pub fn Survey.mark_lost(edit self, number: PointNumber) fails Rejection {
   @set(number, :lost)
 }
 
-// Setting a point to what it already is succeeds, so that a report can be sent twice.
+// Setting a point to what it already is succeeds, so that a report can be sent twice. That goes for
+// a light sample too, which saved data may hold.
 fn Survey.set(edit self, number: PointNumber, point: Point) fails Rejection {
   proved require if point is :valid(kept) { not kept.measured.is_short() }
 
   current = @points.get(number - 1) else fail Rejection.point
-  if current.is_settled() and current != point { fail Rejection.settled }
+  if current == point { return }
+  if current.is_settled() { fail Rejection.settled }
+  if point is :valid(kept) and kept.is_light() { fail Rejection.light }
   @points[number - 1] = point
 }
 
@@ -104,10 +107,12 @@ pub spec fn Survey.allows(self, number: Int, point: Point) -> Bool {
     and (current is :unsampled | :needs_resample or current == point)
 }
 
-// A point that needs a visit takes any short core, and any other sample that's possible.
+// A point that needs a visit takes any short core, and any other sample that's possible and dense
+// enough.
 pub spec fn Survey.allows_sample(self, number: Int, measured: Measurements) -> Bool {
   match @points.get(number - 1) {
-    some(:unsampled | :needs_resample) => measured.is_short() or measured.are_possible()
+    some(:unsampled | :needs_resample) =>
+      measured.is_short() or (measured.are_possible() and measured.are_dense_enough())
     some(:valid(kept)) => kept.measured == measured
     some(:lost) | none => false
   }
