@@ -114,4 +114,5 @@ the whole finished list is for data that this server wrote from empty, and isn't
 - That concurrent crews' replies match some one-at-a-time order.
 - That acknowledged reports survive a crash, a power failure or a bad disk, and that a report can be
   sent again after one, or while the disk is full.
+- That saved data with a light sample in it opens, and keeps its results.
 - The limits on a line's length, on silence, on slow lines and on the number of connections.

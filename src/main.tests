@@ -532,6 +532,49 @@ test "the earliest and latest dates are read back after a restart" {
   })
 }
 
+// ## Old data
+
+// A build with no lowest density wrote these files. It took the tare typed twice at rose's point 2,
+// which finished that survey, and at the first of alta's two points.
+const old_data = embed "../test/old-data/"
+
+fn with_old_data(scenario: fn()) {
+  scenarios.run(main, autostart: false, settings: ["--listen", "127.0.0.1:8090"], () => {
+    for (name, contents) in old_data { scenarios.write_file("data/{name}", contents) }
+    start([])
+    scenario()
+  })
+}
+
+const old_results = "depth_mm=1550.0 water_mm=237.3 density_kg_m3=153 valid=2 lost=0"
+
+test "a finished survey with a light sample keeps its results, and that line can be sent again" {
+  with_old_data(() => {
+    expect send("office", "FINISHED 0")
+      == "OK count=1\nnumber=1 course=rose date=2027-01-07 {old_results}"
+    expect send("ann", tare_typed_twice) == "COMPLETE {old_results} point_water_mm=0.0"
+    for weight in [2_251, 2_830] {
+      expect send("ann", "SAMPLE rose 2027-01-07 2 1600 1510 {weight} 2250 1117")
+        .starts_with("ERR settled ")
+    }
+  })
+}
+
+test "an open survey with a light sample takes no new one, and finishes with the one that it has" {
+  with_old_data(() => {
+    expect send("ann", "SAMPLE alta 2027-01-07 1 1600 1510 2250 2250 1117")
+      == "OK unsampled=2 resample=- point_water_mm=0.0"
+    expect send("ann", "SAMPLE alta 2027-01-07 2 1600 1510 2250 2250 1117")
+      .starts_with("ERR light ")
+    expect send("ann", "SAMPLE alta 2027-01-07 2 1500 1420 2780 2250 1117")
+      == "COMPLETE {old_results} point_water_mm=474.5"
+
+    restart(:power_cut)
+    expect send("office", "FINISHED 1")
+      == "OK count=1\nnumber=2 course=alta date=2027-01-07 {old_results}"
+  })
+}
+
 // ## Against the model
 
 // Sends a step, and leaves the advice out of an error, as the model does.

@@ -1,0 +1,2 @@
+
+1003506472 1992 9 2 1525
