@@ -8,8 +8,8 @@ and returns the course's averages when it's complete. The district office pulls 
     tmp/main --listen 127.0.0.1:7000 --data data
 
 It saves its data in that folder, and logs resample requests and completed courses to standard
-error. There's no sign-in, so listen only on a network that you trust. NOTES.md has the open
-questions.
+error. A crash may leave a line out of the log, so `FINISHED` is the record. There's no sign-in, so
+listen only on the district's own network. NOTES.md has the rules, and one open question.
 
 If the folder is missing, the server starts with no data, so after the first run set `DATA_THERE=1`
 to have it refuse instead. After a restore from a backup, have the office pull again from 0, or it
