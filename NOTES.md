@@ -1,13 +1,7 @@
 # Notes
 
 ## Open questions
-SPEC.md leaves this open. It says what the program does today, and the owner knows it as question 2.
-
-2. **Can a mistyped sample be corrected?** No. A point's first valid sample stands, and so does a
-   mark of lost, so that one crew can't overwrite another's work. The way out is to report the
-   survey again under another course name, and to tell the office. The number of points in the
-   first `OPEN` stands too, so if it's too low, the course finishes early and the office gets it.
-   The alternative is a command that withdraws a survey.
+None.
 
 ## Rules that must always hold
 1. A core shorter than 90% of its snow depth is never averaged, and the crew is told at once to
@@ -16,19 +10,27 @@ SPEC.md leaves this open. It says what the program does today, and the owner kno
 3. A point's water equivalent is exact to the tenth of a millimetre, with halves rounded up, and a
    course's is the mean of its valid points.
 4. However crews' reports overlap, every reply matches some order of handling them one at a time.
-5. A report that was acknowledged is never lost or overwritten, even by a crash or a power failure,
-   and it's always safe to send it again.
-6. The office gets every finished course exactly once, and a finished course never changes.
+5. A report that was acknowledged is never lost, even by a crash or a power failure. Every valid
+   sample and mark of lost stays in its point's history, and sending any acknowledged line again
+   changes nothing, however late it comes.
+6. The office gets every row of `FINISHED` exactly once, and a row never changes once it's listed. A
+   listed survey's last row has the results that `STATUS` gives, or says withdrawn if the survey is
+   open again. A correction and its row are saved together, before the reply.
 7. No new sample of snow 300 mm deep or more is averaged if it's under 20 kg/m3.
+8. Only a point's current version is averaged.
+9. Only `CORRECT` replaces a valid sample or a mark of lost, or goes back to an earlier one, and only
+   if it names the current version. So crews can't undo each other's work unseen.
 
 ## Other rules
 - A core of exactly 90% is valid.
 - Four kinds of reading are refused, with nothing recorded: a core longer than the snow is deep (with
   no tolerance), a weight under the tare, more water than the snow is deep, and deep snow that's too
   light (rule 7). A short core's weights aren't checked.
-- `ERR light` is the last check of a sample, and only for one that would become a point's first
-  valid one. Nothing is recorded or logged, so it's the answer on a full disk too.
-- A light sample that's already in the saved data stays valid, is averaged, and can be sent again.
+- `ERR light` is the last check of a sample, and only for one that would become a point's next
+  version. Nothing is recorded or logged, so it's the answer on a full disk too.
+- A light sample that's already in the saved data stays valid, is averaged, and can be sent again,
+  until it's corrected. After that, not even `CORRECT` can bring it back.
+- In data from before corrections, each valid or lost point is at version 1.
 - Bare ground (no depth, no core, and a weight equal to the tare) is a valid point, and counts as
   zero in the averages.
 - A point may be marked lost without a short core first. If every point is lost, the course is
@@ -36,8 +38,15 @@ SPEC.md leaves this open. It says what the program does today, and the owner kno
 - A course's density is its total water over its total depth, and not the mean of its points'.
 - A course's water equivalent is the mean of the points' rounded values, which are the ones that
   the crew was told. Its averages and its density also round halves up.
-- Only a repeat of the very same numbers is accepted at a valid point. Anything else there, even a
-  short core, gets `ERR settled` and not a resample request.
+- At a valid point, `SAMPLE` accepts only the very same numbers. Those of a replaced version get
+  `ERR stale`. Anything else, even a short core, gets `ERR settled` and not a resample request.
+- A reopened point that once was lost can be marked lost again only by `CORRECT`, since a `LOST`
+  there may be a late repeat. The same goes for a resample with the very numbers of an old version.
+- A short core makes a version only by `CORRECT`, and only at a valid or lost point.
+- A version that isn't a number at all gets `ERR version` too, and like any other wrong version, only
+  after the other arguments, the survey and the point have passed their checks.
+- A survey's number of points can't change. If the first `OPEN` gave too few, the course finishes
+  early and the office gets it.
 - A repeated report gets the survey's progress as it is now, which may differ from its first reply.
 - A survey's date is whatever the crew sends, and isn't compared with the clock.
 - Surveys are never removed. When memory or the disk is full, a report that needs room gets
@@ -49,4 +58,6 @@ SPEC.md leaves this open. It says what the program does today, and the owner kno
   fill the memory.
 - The protocol doesn't detect a restore from a backup, after which numbers are given out again.
   Whoever restores one has the office pull from 0.
+- Every `RESAMPLE` reply is logged, even to a repeat. A correction is logged only if it makes a
+  version, and a row only when it's added.
 - A crash may leave a line out of the log, even if the report is sent again. `FINISHED` is the record.
