@@ -1,10 +1,7 @@
 // A course's averages, from the readings at its valid points.
 must not panic
 
-import ./reading { divide_half_up, Reading, rounds_half_up, Tenths }
-
-// In kilograms per cubic metre, so water's is 1,000.
-pub type Density = Int where 0 <= it <= 1_000
+import ./reading { Density, divide_half_up, Reading, rounds_half_up, Tenths }
 
 // A course with no snow has no density.
 pub data Averages { depth: Tenths, water: Tenths, density: Density? }

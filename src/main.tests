@@ -369,6 +369,57 @@ test "a shutdown doesn't wait for an idle crew" {
   })
 }
 
+// ## Reading points back, and correcting them
+
+// Sends each line that begins with "> ", and expects the lines below it as the reply. R and A stand
+// for two surveys, and an error's advice is left out.
+fn expect_session(session: Str) {
+  for exchange in "\n{session}".split_text("\n> ").list()[1..] {
+    (short_line, expected) = exchange.cut('\n')
+    line = "{short_line} ".replace(" R ", " rose 2027-01-07 ").replace(" A ", " alta 2027-01-07 ")
+    expect (line, without_advice(send("ann", line))) == (line, copy (expected else ""))
+  }
+}
+
+fn without_advice(reply: Str) -> Text {
+  if reply.words().list()[..] is ["ERR", name, ..] { "ERR {name}" } else { reply }
+}
+
+const reading_back = """
+  > OPEN R 3
+  OK unsampled=1,2,3 resample=-
+  > SAMPLE R 1 1500 1420 2780 2250 1117
+  OK unsampled=2,3 resample=- point_water_mm=474.5
+  > SAMPLE R 2 1600 1300 2700 2250 1117
+  RESAMPLE point=2 min_core_mm=1440
+  > POINTS R
+  OK count=3
+  point=1 version=1 state=valid depth_mm=1500 core_mm=1420 weight_g=2780 tare_g=2250 area_mm2=1117 water_mm=474.5 density_kg_m3=316
+  point=2 version=0 state=resample
+  point=3 version=0 state=unsampled
+  > HISTORY R 2
+  OK count=0
+  """
+
+test "a point is at version 0 until its first valid sample or mark of lost" {
+  with_server(() => {
+    expect_session(reading_back)
+    expect_session("""
+      > LOST R 2
+      OK unsampled=3 resample=-
+      > HISTORY R 2
+      OK count=1
+      point=2 version=1 state=lost
+      > HISTORY R 4
+      ERR point
+      > HISTORY A 1
+      ERR missing
+      > POINTS A
+      ERR missing
+      """)
+  })
+}
+
 // ## Failures
 
 const last_sample = "SAMPLE rose 2027-01-07 1 1500 1420 2780 2250 1117"
@@ -578,10 +629,7 @@ test "an open survey with a light sample takes no new one, and finishes with the
 // ## Against the model
 
 // Sends a step, and leaves the advice out of an error, as the model does.
-fn take_step(crew: Str, step: Step) -> Text {
-  reply = send(crew, step.line())
-  if reply.words().list()[..] is ["ERR", name, ..] { "ERR {name}" } else { reply }
-}
+fn take_step(crew: Str, step: Step) -> Text { without_advice(send(crew, step.line())) }
 
 test "one crew's replies are the model's" {
   with_server(() => simulate(only: [], () => {

@@ -10,6 +10,8 @@ pub type Step =
   | sample(visit: Visit, point: Int, core: Core)
   | lost(visit: Visit, point: Int)
   | status(visit: Visit)
+  | points(visit: Visit)
+  | history(visit: Visit, point: Int)
   | finished(after: Int)
 
 fn Visit.words(self) -> Text { "{@course} {@date}" }
@@ -21,6 +23,8 @@ pub fn Step.line(self) -> Text {
       "SAMPLE {visit.words()} {point} {depth} {length} {tare + grams} {tare} {area}"
     :lost(visit, point) => "LOST {visit.words()} {point}"
     :status(visit) => "STATUS {visit.words()}"
+    :points(visit) => "POINTS {visit.words()}"
+    :history(visit, point) => "HISTORY {visit.words()} {point}"
     :finished(after) => "FINISHED {after}"
   }
 }
@@ -62,6 +66,15 @@ fn Model.reply_to(edit self, step: Step) -> Text {
       @status(visit)
     }
     :status(visit) => if @counts.has(visit) { @status(visit) } else { "ERR missing" }
+    :points(visit) => {
+      count = @counts.get(visit) else return "ERR missing"
+      counted(List.filled_by(count, i => @current_row(visit, i + 1)))
+    }
+    :history(visit, point) => {
+      count = @counts.get(visit) else return "ERR missing"
+      if point > count { return "ERR point" }
+      counted(if @unsettled(visit).has(point) { [] } else { [@current_row(visit, point)] })
+    }
     :finished(after) => {
       if after > @finished.size { return "ERR cursor" }
       var reply = "OK count={@finished.size - after}"
@@ -102,6 +115,12 @@ fn Model.sample(edit self, visit: Visit, point: Int, core: Core) -> Text {
   "{@status(visit)} point_water_mm={decimal(water_of(core))}"
 }
 
+fn Model.current_row(self, visit: Visit, point: Int) -> Text {
+  if @valid.get((visit, point)) is some(core) { return "point={point} version=1 {valid_row(core)}" }
+  if @lost.has((visit, point)) { return "point={point} version=1 state=lost" }
+  "point={point} version=0 state={if @short.has((visit, point)) { "resample" } else { "unsampled" }}"
+}
+
 fn Model.unsettled(self, visit: Visit) -> List<Int> {
   List
     .filled_by(@counts.get(visit) else 0, i => i + 1)
@@ -132,6 +151,15 @@ fn Model.results(self, visit: Visit) -> Text {
   "depth_mm={mean_depth} water_mm={mean_water} density_kg_m3={density} valid={count} lost={lost}"
 }
 
+fn valid_row(core: Core) -> Text {
+  Core { depth, length, grams, tare, area } = core
+  density: Text = if depth == 0 { "-" } else { "{nearest(water_of(core) * 1_000, depth * 10)}" }
+  "state=valid depth_mm={depth} core_mm={length} weight_g={tare + grams} tare_g={tare} "
+    + "area_mm2={area} water_mm={decimal(water_of(core))} density_kg_m3={density}"
+}
+
+fn counted(rows: [Text]) -> Text { "OK count={rows.size}" + rows.map(row => "\n{row}").join("") }
+
 // A gram of water is a cubic centimetre, and the answer is in tenths of a millimetre.
 fn water_of(core: Core) -> Int { nearest(core.grams * 10 * 10 * 10 * 10, core.area) }
 
@@ -158,11 +186,13 @@ pub const visits: List<Visit> = [
 pub fn random_step() -> Step {
   visit = visits[if Sim.below(3) == 0 { 1 + Sim.below(2) } else { 0 }]
   point = 1 + Sim.below(3)
-  match Sim.below(10) {
+  match Sim.below(12) {
     0 | 1 => :open(visit, point)
     2 => :lost(visit, point)
     3 => :status(visit)
     4 => :finished(Sim.below(3))
+    5 => :points(visit)
+    6 => :history(visit, point)
     else => :sample(visit, point, random_core())
   }
 }

@@ -6,7 +6,12 @@ import ./reading { Grams, Measurements, Millimetres, SquareMillimetres }
 import ./rejection { Rejection }
 import ./survey { CourseName, PointCount, PointNumber, SurveyId }
 
-pub type Request = report(Report) | status(SurveyId) | finished(after: Size)
+pub type Request =
+  | report(Report)
+  | status(SurveyId)
+  | points(SurveyId)
+  | history(SurveyId, PointNumber)
+  | finished(after: Size)
 
 // Something that a crew tells the server about a survey.
 pub data Report { id: SurveyId, action: Action }
@@ -33,8 +38,11 @@ pub fn parse(line: [u8]) -> Request fails Rejection {
     ["LOST", course, date, point] =>
       :report(Report { id: parse_id(course, date), action: :mark_lost(parse_point(point)) })
     ["STATUS", course, date] => :status(parse_id(course, date))
+    ["POINTS", course, date] => :points(parse_id(course, date))
+    ["HISTORY", course, date, point] => :history(parse_id(course, date), parse_point(point))
     ["FINISHED", after] => :finished(parse_cursor(after))
-    ["OPEN" | "SAMPLE" | "LOST" | "STATUS" | "FINISHED", ..] => fail Rejection.arguments
+    ["OPEN" | "SAMPLE" | "LOST" | "STATUS" | "POINTS" | "HISTORY" | "FINISHED", ..] =>
+      fail Rejection.arguments
     else => fail Rejection.unknown
   }
 }

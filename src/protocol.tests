@@ -49,3 +49,17 @@ test "SAMPLE says which argument is wrong" {
     expect rejection_of("SAMPLE rose 2027-01-07 {numbers}") == expected
   }
 }
+
+test "POINTS and HISTORY say which argument is wrong" {
+  for (line, expected) in [
+    ("POINTS rose 2027-01-07", "accepted"),
+    ("POINTS rose 2027-01-07 1", "arguments"),
+    ("POINTS Rose 2027-01-07", "course"),
+    ("HISTORY rose 2027-01-07 1000", "accepted"),
+    ("HISTORY rose 2027-01-07", "arguments"),
+    ("HISTORY rose 2027-02-29 1", "date"),
+    ("HISTORY rose 2027-01-07 0", "point"),
+  ] {
+    expect rejection_of(line) == expected
+  }
+}

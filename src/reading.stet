@@ -12,6 +12,9 @@ pub type SquareMillimetres = Int where 1 <= it <= 100_000
 // A depth of snow or of water, in tenths of a millimetre.
 pub type Tenths = Int where 0 <= it <= 1_000_000
 
+// In kilograms per cubic metre, so water's is 1,000.
+pub type Density = Int where 0 <= it <= 1_000
+
 // A gram of water is 1,000 cubic millimetres, so it stands this many tenths deep on one square
 // millimetre.
 const tenths_per_gram = 10_000
@@ -93,6 +96,17 @@ pub fn Reading.water(self) -> Tenths {
   claim result <= 10 * @measured.depth
 
   divide_half_up((@measured.weight - @measured.tare) * tenths_per_gram, @measured.cutter_area)
+}
+
+// It goes by the rounded water, which is what the crew was told. Bare ground has no density.
+pub fn Reading.density(self) -> Density? {
+  claim match result {
+    none => @measured.depth == 0
+    some(density) => rounds_half_up(1_000 * @water(), 10 * @measured.depth, density)
+  }
+
+  if @measured.depth == 0 { return none }
+  divide_half_up(100 * @water(), @measured.depth)
 }
 
 // Whether numerator / denominator is at most a half below `rounded`, and less than a half above it.

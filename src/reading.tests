@@ -34,6 +34,13 @@ test "water equivalent rounds halves up" {
   expect water_of(0, 3_000) == 0
 }
 
+test "a point's density goes by its rounded water, and rounds halves up" {
+  dusting = Measurements { depth: 40, core: 40, weight: 1, tare: 0, cutter_area: 2_000 }
+  expect Reading(dusting).density() == 13                                         // 12.5
+  expect Reading(Measurements { ..dusting, cutter_area: 2_200 }).density() == 13  // 11.4 unrounded
+  expect Reading(core_of(0, 0)).density() is none
+}
+
 test "measurements that can't be true are refused" {
   possible = Measurements {
     depth: 1_000,

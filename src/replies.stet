@@ -1,8 +1,8 @@
 // The words of each reply. A reply's first word says what kind it is, and the rest is NAME=VALUE.
-import ./reading { Tenths }
+import ./reading { Density, Measurements, Tenths }
 import ./rejection { Rejection }
-import ./state { Finished, Outcome }
-import ./survey { Progress, Summary }
+import ./state { Finished, Outcome, PointVersion }
+import ./survey { Point, Progress, Summary }
 
 pub fn of_outcome(outcome: Outcome) -> Text {
   match outcome {
@@ -20,7 +20,16 @@ pub fn of_progress(progress: Progress) -> Text {
   }
 }
 
-// This is the only reply with more than one line. Its first says how many follow.
+// This reply and the next have more than one line. Their first says how many follow.
+pub fn of_points(rows: [PointVersion]) -> Text {
+  var reply = "OK count={rows.size}"
+  for PointVersion { number, version, point } in rows {
+    reply.add("\npoint={number} version={version} {of_point(point)}")
+  }
+
+  reply
+}
+
 pub fn of_finished(page: [Finished]) -> Text {
   var reply = "OK count={page.size}"
   for Finished { number, id, summary } in page {
@@ -30,19 +39,36 @@ pub fn of_finished(page: [Finished]) -> Text {
   reply
 }
 
+fn of_point(point: Point) -> Text {
+  match point {
+    :unsampled => "state=unsampled"
+    :needs_resample => "state=resample"
+    :lost => "state=lost"
+    :valid(kept) => {
+      Measurements { depth, core, weight, tare, cutter_area } = kept.measured
+      "state=valid depth_mm={depth} core_mm={core} weight_g={weight} tare_g={tare} "
+        + "area_mm2={cutter_area} water_mm={millimetres(kept.water())} "
+        + "density_kg_m3={density_or_dash(kept.density())}"
+    }
+  }
+}
+
 // A figure that doesn't exist is a dash, so that it can't be taken for zero.
 pub fn of_summary(summary: Summary) -> Text {
   counts = "valid={summary.valid} lost={summary.lost}"
   averages = summary.averages else return "depth_mm=- water_mm=- density_kg_m3=- {counts}"
   (depth, water) = (millimetres(averages.depth), millimetres(averages.water))
-  density: Text = if averages.density is some(known) { "{known}" } else { "-" }
-  "depth_mm={depth} water_mm={water} density_kg_m3={density} {counts}"
+  "depth_mm={depth} water_mm={water} density_kg_m3={density_or_dash(averages.density)} {counts}"
 }
 
 pub fn of_rejection(reason: Rejection) -> Text { "ERR {reason.name} {reason.advice}" }
 
 fn point_list(numbers: [Int]) -> Text {
   if numbers.is_empty() { "-" } else { numbers.map(number => "{number}").join(",") }
+}
+
+fn density_or_dash(density: Density?) -> Text {
+  if density is some(known) { "{known}" } else { "-" }
 }
 
 fn millimetres(tenths: Tenths) -> Text { "{tenths / 10}.{tenths % 10}" }

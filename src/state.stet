@@ -6,7 +6,7 @@ import server/store
 import ./protocol { Action, Report }
 import ./reading
 import ./rejection { Rejection }
-import ./survey { PointCount, PointNumber, Progress, Summary, Survey, SurveyId }
+import ./survey { Point, PointCount, PointNumber, Progress, Summary, Survey, SurveyId }
 
 const page_size = 100
 
@@ -251,6 +251,25 @@ pub fn State.progress(self, id: SurveyId) -> Progress {
 
   found = @surveys.get(id) else fail Rejection.missing
   found.progress()
+}
+
+// What a point held at one of its versions.
+pub data PointVersion { number: PointNumber, version: Size, point: Point }
+
+// Returns each point's current version, in order.
+pub fn State.points(self, id: SurveyId) -> List<PointVersion> {
+  found = @surveys.get(id) else fail Rejection.missing
+  List.filled_by(found.points.size, index => {
+    point = found.points[index]
+    PointVersion { number: index + 1, version: point.version(), point }
+  })
+}
+
+// Returns a point's versions, from 1.
+pub fn State.history(self, id: SurveyId, number: PointNumber) -> List<PointVersion> {
+  found = @surveys.get(id) else fail Rejection.missing
+  point = found.point(number)
+  if point.version() == 0 { [] } else { [PointVersion { number, version: 1, point }] }
 }
 
 pub data Finished { number: Size, id: SurveyId, summary: Summary }

@@ -28,6 +28,11 @@ pub type Point = unsampled | needs_resample | valid(Reading) | lost
 // A settled point needs nothing more from the crew, and never changes again.
 pub fn Point.is_settled(self) -> Bool { self is :valid(_) | :lost }
 
+// A point is at version 0 until it first settles.
+pub fn Point.version(self) -> Size {
+  if @is_settled() { 1 } else { 0 }
+}
+
 pub type Survey { pub readonly points: List<Point> } where 1 <= points.size <= max_points
   // **Short cores.** No survey holds a core that's under 90% of its depth, so none can be averaged.
   claim every point in @points {
@@ -40,6 +45,10 @@ pub fn Survey.new(count: PointCount) -> Survey {
   claim result.points.size == count and result.points.all(point => point is :unsampled)
 
   Survey { points: List.filled(count, Point.unsampled) }
+}
+
+pub fn Survey.point(self, number: PointNumber) -> Point fails Rejection {
+  @points.get(number - 1) else fail Rejection.point
 }
 
 pub type Verdict = valid(Reading) | resample
@@ -81,7 +90,7 @@ pub fn Survey.mark_lost(edit self, number: PointNumber) fails Rejection {
 fn Survey.set(edit self, number: PointNumber, point: Point) fails Rejection {
   proved require if point is :valid(kept) { not kept.measured.is_short() }
 
-  current = @points.get(number - 1) else fail Rejection.point
+  current = @point(number)
   if current == point { return }
   if current.is_settled() { fail Rejection.settled }
   if point is :valid(kept) and kept.is_light() { fail Rejection.light }

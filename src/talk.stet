@@ -34,6 +34,8 @@ fn respond(line: [u8]) -> Text {
   match protocol.parse(line) {
     :report(report) => replies.of_outcome(owner.submit(report))
     :status(id) => replies.of_progress(database.state().progress(id))
+    :points(id) => replies.of_points(database.state().points(id))
+    :history(id, number) => replies.of_points(database.state().history(id, number))
     :finished(after) => replies.of_finished(database.state().finished_after(after))
   }
 }
