@@ -399,6 +399,10 @@ const reading_back = """
   point=3 version=0 state=unsampled
   > HISTORY R 2
   OK count=0
+  > CORRECT R 2 0 LOST
+  ERR version
+  > CORRECT R 2 1 LOST
+  ERR version
   """
 
 test "a point is at version 0 until its first valid sample or mark of lost" {
@@ -417,6 +421,57 @@ test "a point is at version 0 until its first valid sample or mark of lost" {
       > POINTS A
       ERR missing
       """)
+  })
+}
+
+test "a correction has to name the current version, unless the point already holds it" {
+  with_server(() => {
+    expect_session(reading_back)
+    expect_session("""
+      > CORRECT R 1 1 1500 1420 2790 2250 1117
+      OK unsampled=3 resample=2 point_water_mm=483.4
+      > CORRECT R 1 1 LOST
+      ERR stale
+      > CORRECT R 1 2 1500 1240 2790 2250 1117
+      RESAMPLE point=1 min_core_mm=1350
+      > CORRECT R 1 1 1000 10 0 2250 1117
+      RESAMPLE point=1 min_core_mm=900
+      > SAMPLE R 1 1400 1240 2790 2250 1117
+      RESAMPLE point=1 min_core_mm=1260
+      > CORRECT R 1 3 1500 1420 2780 2250 1117
+      OK unsampled=3 resample=2 point_water_mm=474.5
+      > HISTORY R 1
+      OK count=4
+      point=1 version=1 state=valid depth_mm=1500 core_mm=1420 weight_g=2780 tare_g=2250 area_mm2=1117 water_mm=474.5 density_kg_m3=316
+      point=1 version=2 state=valid depth_mm=1500 core_mm=1420 weight_g=2790 tare_g=2250 area_mm2=1117 water_mm=483.4 density_kg_m3=322
+      point=1 version=3 state=resample
+      point=1 version=4 state=valid depth_mm=1500 core_mm=1420 weight_g=2780 tare_g=2250 area_mm2=1117 water_mm=474.5 density_kg_m3=316
+      """)
+  })
+}
+
+test "a correction's checks are of its survey, its point, its version and then its numbers" {
+  with_server(() => {
+    expect_session(reading_back)
+    _ = send("ann", "CORRECT rose 2027-01-07 1 1 LOST")
+    overlong = "1500 1501 2780 2250 1117"
+    for (arguments, name) in [
+      ("A 4 x {overlong}", "missing"),
+      ("R 4 x {overlong}", "point"),
+      ("R 1 x {overlong}", "version"),
+      ("R 1 -1 LOST", "version"),
+      ("R 1 18446744073709551618 LOST", "version"),
+      ("R 1 3 {overlong}", "version"),
+      ("R 1 1 {overlong}", "stale"),
+      ("R 1 2 {overlong}", "overlong"),
+      ("R 1 2 1500 1420 2249 2250 1117", "underweight"),
+      ("R 1 2 1500 1420 27800 2250 1117", "overweight"),
+      ("R 1 2 1500 1420 2250 2250 1117", "light"),
+    ] {
+      expect_session("> CORRECT {arguments}\nERR {name}")
+    }
+
+    expect send("ann", "HISTORY rose 2027-01-07 1").starts_with("OK count=2\n")
   })
 }
 

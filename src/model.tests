@@ -9,6 +9,7 @@ pub type Step =
   | open(visit: Visit, count: Int)
   | sample(visit: Visit, point: Int, core: Core)
   | lost(visit: Visit, point: Int)
+  | correct(visit: Visit, point: Int, version: Int, core: Core?)
   | status(visit: Visit)
   | points(visit: Visit)
   | history(visit: Visit, point: Int)
@@ -16,12 +17,16 @@ pub type Step =
 
 fn Visit.words(self) -> Text { "{@course} {@date}" }
 
+fn Core.words(self) -> Text { "{@depth} {@length} {@tare + @grams} {@tare} {@area}" }
+
 pub fn Step.line(self) -> Text {
   match self {
     :open(visit, count) => "OPEN {visit.words()} {count}"
-    :sample(visit, point, Core { depth, length, grams, tare, area }) =>
-      "SAMPLE {visit.words()} {point} {depth} {length} {tare + grams} {tare} {area}"
+    :sample(visit, point, core) => "SAMPLE {visit.words()} {point} {core.words()}"
     :lost(visit, point) => "LOST {visit.words()} {point}"
+    :correct(visit, point, version, none) => "CORRECT {visit.words()} {point} {version} LOST"
+    :correct(visit, point, version, some(core)) =>
+      "CORRECT {visit.words()} {point} {version} {core.words()}"
     :status(visit) => "STATUS {visit.words()}"
     :points(visit) => "POINTS {visit.words()}"
     :history(visit, point) => "HISTORY {visit.words()} {point}"
@@ -29,11 +34,12 @@ pub fn Step.line(self) -> Text {
   }
 }
 
+type Version = valid(Core) | lost | resample
+
 pub type Model {
   counts: Map<Visit, Int> = Map(),
-  valid: Map<(Visit, Int), Core> = Map(),
+  versions: Map<(Visit, Int), List<Version>> = Map(),
   short: Set<(Visit, Int)> = Set(),
-  lost: Set<(Visit, Int)> = Set(),
   finished: List<Visit> = [],
 }
 
@@ -61,10 +67,9 @@ fn Model.reply_to(edit self, step: Step) -> Text {
     :lost(visit, point) => {
       count = @counts.get(visit) else return "ERR missing"
       if point > count { return "ERR point" }
-      if @valid.has((visit, point)) { return "ERR settled" }
-      @lost.add((visit, point))
-      @status(visit)
+      @report(visit, point, :lost) else @status(visit)
     }
+    :correct(visit, point, version, core) => @correct(visit, point, version, core)
     :status(visit) => if @counts.has(visit) { @status(visit) } else { "ERR missing" }
     :points(visit) => {
       count = @counts.get(visit) else return "ERR missing"
@@ -73,7 +78,8 @@ fn Model.reply_to(edit self, step: Step) -> Text {
     :history(visit, point) => {
       count = @counts.get(visit) else return "ERR missing"
       if point > count { return "ERR point" }
-      counted(if @unsettled(visit).has(point) { [] } else { [@current_row(visit, point)] })
+      all = @versions_of(visit, point)
+      counted(List.filled_by(all.size, i => "point={point} version={i + 1} {describe(all[i])}"))
     }
     :finished(after) => {
       if after > @finished.size { return "ERR cursor" }
@@ -90,55 +96,114 @@ fn Model.reply_to(edit self, step: Step) -> Text {
 
 fn Model.sample(edit self, visit: Visit, point: Int, core: Core) -> Text {
   count = @counts.get(visit) else return "ERR missing"
-  if core.length > core.depth { return "ERR overlong" }
-  if core.length * 100 >= core.depth * 90 {
-    if core.grams < 0 { return "ERR underweight" }
-    if core.grams * 1_000 > core.depth * core.area { return "ERR overweight" }
+  if impossibility(core) is some(error) { return error }
+  if point > count { return "ERR point" }
+
+  if is_short(core) {
+    if @is_settled(visit, point) { return "ERR settled" }
+    if @current(visit, point) is none { @short.add((visit, point)) }
+  } else if @report(visit, point, :valid(core)) is some(error) {
+    return error
   }
 
+  @acknowledge(visit, point, core)
+}
+
+// Takes a valid sample or a mark of lost that isn't a correction, or else returns the error.
+fn Model.report(edit self, visit: Visit, point: Int, sent: Version) -> Text? {
+  if @current(visit, point) == sent { return none }
+  if @is_settled(visit, point) { return "ERR settled" }
+  if sent is :valid(core) and is_light(core) { return "ERR light" }
+  @versions.get_or_insert((visit, point), []).push(sent)
+  none
+}
+
+fn Model.correct(edit self, visit: Visit, point: Int, version: Int, core: Core?) -> Text {
+  count = @counts.get(visit) else return "ERR missing"
   if point > count { return "ERR point" }
-  if @lost.has((visit, point)) { return "ERR settled" }
-  if @valid.get((visit, point)) is some(first) and first != core { return "ERR settled" }
+  latest = @versions_of(visit, point).size
+  if version < 1 or version > latest { return "ERR version" }
+
+  sent: Version = match core {
+    none => :lost
+    some(numbers) => if is_short(numbers) { :resample } else { :valid(numbers) }
+  }
+
+  if @current(visit, point) != sent {
+    if version != latest { return "ERR stale" }
+    if sent is :valid(numbers) {
+      if impossibility(numbers) is some(error) { return error }
+      if is_light(numbers) { return "ERR light" }
+    }
+
+    if @unsettled(visit).is_empty() { return "ERR settled" }
+    @versions.get_or_insert((visit, point), []).push(sent)
+  }
+
+  if core is some(numbers) { @acknowledge(visit, point, numbers) } else { @status(visit) }
+}
+
+fn Model.acknowledge(self, visit: Visit, point: Int, core: Core) -> Text {
+  if not is_short(core) {
+    return "{@status(visit)} point_water_mm={decimal(water_of(core))}"
+  }
 
   var needed = 0
   while needed * 100 < core.depth * 90 { needed += 1 }
-  if core.length < needed {
-    @short.add((visit, point))
-    return "RESAMPLE point={point} min_core_mm={needed}"
-  }
+  "RESAMPLE point={point} min_core_mm={needed}"
+}
 
-  // A kilogram is 1,000 grams, and a cubic metre is 1,000,000,000 cubic millimetres.
-  is_light = core.grams * 1_000_000_000 < 20 * 1_000 * core.depth * core.area
-  if core.depth >= 300 and is_light and not @valid.has((visit, point)) { return "ERR light" }
+fn is_short(core: Core) -> Bool { core.length * 100 < core.depth * 90 }
 
-  @valid[(visit, point)] = core
-  "{@status(visit)} point_water_mm={decimal(water_of(core))}"
+fn impossibility(core: Core) -> Text? {
+  if core.length > core.depth { return "ERR overlong" }
+  if is_short(core) { return none }
+  if core.grams < 0 { return "ERR underweight" }
+  if core.grams * 1_000 > core.depth * core.area { return "ERR overweight" }
+  none
+}
+
+// A kilogram is 1,000 grams, and a cubic metre is 1,000,000,000 cubic millimetres.
+fn is_light(core: Core) -> Bool {
+  core.depth >= 300 and core.grams * 1_000_000_000 < 20 * 1_000 * core.depth * core.area
+}
+
+fn Model.versions_of(self, visit: Visit, point: Int) -> List<Version> {
+  @versions.get((visit, point)) else []
+}
+
+fn Model.current(self, visit: Visit, point: Int) -> Version? { @versions_of(visit, point).last() }
+
+fn Model.is_settled(self, visit: Visit, point: Int) -> Bool {
+  @current(visit, point) is some(:valid(_) | :lost)
 }
 
 fn Model.current_row(self, visit: Visit, point: Int) -> Text {
-  if @valid.get((visit, point)) is some(core) { return "point={point} version=1 {valid_row(core)}" }
-  if @lost.has((visit, point)) { return "point={point} version=1 state=lost" }
-  "point={point} version=0 state={if @short.has((visit, point)) { "resample" } else { "unsampled" }}"
+  start = "point={point} version={@versions_of(visit, point).size}"
+  if @current(visit, point) is some(version) { return "{start} {describe(version)}" }
+  if @short.has((visit, point)) { "{start} state=resample" } else { "{start} state=unsampled" }
 }
 
 fn Model.unsettled(self, visit: Visit) -> List<Int> {
   List
     .filled_by(@counts.get(visit) else 0, i => i + 1)
-    .filter(point => not @valid.has((visit, point)) and not @lost.has((visit, point)))
+    .filter(point => not @is_settled(visit, point))
 }
 
 fn Model.status(self, visit: Visit) -> Text {
   left = @unsettled(visit)
   if left.is_empty() { return "COMPLETE {@results(visit)}" }
-  unsampled = left.filter(point => not @short.has((visit, point)))
-  short = left.filter(point => @short.has((visit, point)))
+  short = left.filter(point => @short.has((visit, point)) or @current(visit, point) == :resample)
+  unsampled = left.filter(point => not short.has(point))
   "OK unsampled={with_commas(unsampled)} resample={with_commas(short)}"
 }
 
 fn Model.results(self, visit: Visit) -> Text {
-  var count = 0, depth = 0, water = 0
-  for (sampled, _), core in @valid {
+  var count = 0, lost = 0, depth = 0, water = 0
+  for (sampled, _), all in @versions {
     if sampled != visit { continue }
+    if all.last() is some(:lost) { lost += 1 }
+    some(:valid(core)) = all.last() else continue
     count += 1
     depth += core.depth * 10
     water += water_of(core)
@@ -147,11 +212,11 @@ fn Model.results(self, visit: Visit) -> Text {
   mean_depth: Text = if count == 0 { "-" } else { decimal(nearest(depth, count)) }
   mean_water: Text = if count == 0 { "-" } else { decimal(nearest(water, count)) }
   density: Text = if depth == 0 { "-" } else { "{nearest(water * 1_000, depth)}" }
-  lost = @lost.count(key => key.0 == visit)
   "depth_mm={mean_depth} water_mm={mean_water} density_kg_m3={density} valid={count} lost={lost}"
 }
 
-fn valid_row(core: Core) -> Text {
+fn describe(version: Version) -> Text {
+  :valid(core) = version else return if version is :lost { "state=lost" } else { "state=resample" }
   Core { depth, length, grams, tare, area } = core
   density: Text = if depth == 0 { "-" } else { "{nearest(water_of(core) * 1_000, depth * 10)}" }
   "state=valid depth_mm={depth} core_mm={length} weight_g={tare + grams} tare_g={tare} "
@@ -186,13 +251,15 @@ pub const visits: List<Visit> = [
 pub fn random_step() -> Step {
   visit = visits[if Sim.below(3) == 0 { 1 + Sim.below(2) } else { 0 }]
   point = 1 + Sim.below(3)
-  match Sim.below(12) {
+  match Sim.below(16) {
     0 | 1 => :open(visit, point)
     2 => :lost(visit, point)
     3 => :status(visit)
     4 => :finished(Sim.below(3))
     5 => :points(visit)
     6 => :history(visit, point)
+    7 => :correct(visit, point, Sim.below(4), none)
+    8..=10 => :correct(visit, point, Sim.below(4), random_core())
     else => :sample(visit, point, random_core())
   }
 }

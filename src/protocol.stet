@@ -4,7 +4,7 @@ must not panic
 import time
 import ./reading { Grams, Measurements, Millimetres, SquareMillimetres }
 import ./rejection { Rejection }
-import ./survey { CourseName, PointCount, PointNumber, SurveyId }
+import ./survey { Correction, CourseName, PointCount, PointNumber, SurveyId }
 
 pub type Request =
   | report(Report)
@@ -16,7 +16,12 @@ pub type Request =
 // Something that a crew tells the server about a survey.
 pub data Report { id: SurveyId, action: Action }
 
-pub type Action = open(PointCount) | sample(PointNumber, Measurements) | mark_lost(PointNumber)
+// A version is none if it isn't a number. That's refused only once the point has been found.
+pub type Action =
+  | open(PointCount)
+  | sample(PointNumber, Measurements)
+  | mark_lost(PointNumber)
+  | correct(point: PointNumber, version: Int?, correction: Correction)
 
 pub fn parse(line: [u8]) -> Request fails Rejection {
   text = line.utf8() else fail Rejection.unknown
@@ -25,23 +30,25 @@ pub fn parse(line: [u8]) -> Request fails Rejection {
       :report(Report { id: parse_id(course, date), action: :open(parse_count(count)) })
     ["SAMPLE", course, date, point, depth, core, weight, tare, area] => {
       (id, number) = (parse_id(course, date), parse_point(point))
-      measured = Measurements {
-        depth: parse_length(depth),
-        core: parse_length(core),
-        weight: parse_weight(weight),
-        tare: parse_weight(tare),
-        cutter_area: parse_area(area),
-      }
-
+      measured = parse_measurements(depth, core, weight, tare, area)
       :report(Report { id, action: :sample(number, measured) })
     }
     ["LOST", course, date, point] =>
       :report(Report { id: parse_id(course, date), action: :mark_lost(parse_point(point)) })
+    ["CORRECT", course, date, point, version, depth, core, weight, tare, area] => {
+      (id, number) = (parse_id(course, date), parse_point(point))
+      measured = parse_measurements(depth, core, weight, tare, area)
+      :report(Report { id, action: :correct(number, version.parse_digits(10), :sample(measured)) })
+    }
+    ["CORRECT", course, date, point, version, "LOST"] => {
+      (id, number) = (parse_id(course, date), parse_point(point))
+      :report(Report { id, action: :correct(number, version.parse_digits(10), :lost) })
+    }
     ["STATUS", course, date] => :status(parse_id(course, date))
     ["POINTS", course, date] => :points(parse_id(course, date))
     ["HISTORY", course, date, point] => :history(parse_id(course, date), parse_point(point))
     ["FINISHED", after] => :finished(parse_cursor(after))
-    ["OPEN" | "SAMPLE" | "LOST" | "STATUS" | "POINTS" | "HISTORY" | "FINISHED", ..] =>
+    ["OPEN" | "SAMPLE" | "LOST" | "CORRECT" | "STATUS" | "POINTS" | "HISTORY" | "FINISHED", ..] =>
       fail Rejection.arguments
     else => fail Rejection.unknown
   }
@@ -60,6 +67,16 @@ fn parse_count(word: Str) -> PointCount {
 
 fn parse_point(word: Str) -> PointNumber {
   PointNumber.of(parse_number(word, :point)) else fail Rejection.point
+}
+
+fn parse_measurements(depth: Str, core: Str, weight: Str, tare: Str, area: Str) -> Measurements {
+  Measurements {
+    depth: parse_length(depth),
+    core: parse_length(core),
+    weight: parse_weight(weight),
+    tare: parse_weight(tare),
+    cutter_area: parse_area(area),
+  }
 }
 
 fn parse_length(word: Str) -> Millimetres {

@@ -63,3 +63,21 @@ test "POINTS and HISTORY say which argument is wrong" {
     expect rejection_of(line) == expected
   }
 }
+
+test "CORRECT says which argument is wrong, but leaves its version for later" {
+  for (rest, expected) in [
+    ("1 1 1500 1420 2780 2250 1117", "accepted"),
+    ("1 1 LOST", "accepted"),
+    ("1 x LOST", "accepted"),
+    ("1 1 GONE", "arguments"),
+    ("1 1 lost", "arguments"),
+    ("1 LOST", "arguments"),
+    ("1 1500 1420 2780 2250 1117", "arguments"),
+    ("0 1 LOST", "point"),
+    ("1 x 100001 1420 2780 2250 1117", "length"),
+    ("1 1 1500 1420 2780 x 1117", "weight"),
+    ("1 1 1500 1420 2780 2250 0", "area"),
+  ] {
+    expect rejection_of("CORRECT rose 2027-01-07 {rest}") == expected
+  }
+}

@@ -12,6 +12,8 @@ pub table Rejection | advice: Str {
   cursor            | "give 0, or the number of a finished course"
   missing           | "that survey hasn't been opened"
   settled           | "that point already has a valid sample, or is lost"
+  version           | "give the version to replace, which POINTS shows, and which is 1 or more"
+  stale             | "that point has changed since, so read it back before you correct it"
   conflict          | "that survey was opened with a different number of points"
   overlong          | "the core is longer than the snow is deep"
   underweight       | "the weight is less than the tare"

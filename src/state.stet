@@ -6,12 +6,18 @@ import server/store
 import ./protocol { Action, Report }
 import ./reading
 import ./rejection { Rejection }
-import ./survey { Point, PointCount, PointNumber, Progress, Summary, Survey, SurveyId }
+import ./survey {
+  Correction, Point, PointCount, PointNumber, Progress, Summary, Survey, SurveyId, Verdict,
+}
 
 const page_size = 100
 
 pub type State {
   surveys: store.Table<SurveyId, Survey> = store.Table(),
+
+  // Every version of a point but its current one, by survey, point and version. They're kept apart
+  // from the survey, which is written whole, so that a long history doesn't slow its reports.
+  replaced_points: store.Table<(SurveyId, PointNumber, Size), Point> = store.Table(),
 
   // The complete surveys, numbered from 1 in the order that they finished. The office pulls by that
   // number, so it can't miss a survey that's reported late with an earlier date.
@@ -25,13 +31,14 @@ pub const database = saved_state.Database<State>.new()
 pub State is saved_state.Stored {
   // This runs after every change, and nothing is saved if a rule is broken.
   fn rules(before: State, after: State, edit tx: saved_state.Tx) {
-    points_are_kept = after.surveys.all_changes(before.surveys, (_, earlier, later) => {
+    points_are_kept = after.surveys.all_changes(before.surveys, (id, earlier, later) => {
       old_survey = earlier else return true
-      later is some(new_survey) and new_survey.keeps_settled_points_of(old_survey)
+      later is some(new_survey) and after.keeps_points(before, id, old_survey, new_survey)
     })
 
+    history_is_fixed = after.replaced_points.all_old_rows(before.replaced_points, _ => false)
     kept_points =
-      tx.keeps_rule("a valid or lost point is never changed or removed", points_are_kept)
+      tx.keeps_rule("every version of a point is kept", points_are_kept and history_is_fixed)
     proved require kept_points
 
     list_is_fixed = after.finished.all_old_rows(before.finished, _ => false)
@@ -59,6 +66,18 @@ pub State is saved_state.Stored {
       proved require after.adds_no_light_sample_to(before)
     }
   }
+}
+
+// Whether each point that had a version is as it was, or else has that version in its history.
+fn State.keeps_points(self, before: State, id: SurveyId, earlier: Survey, later: Survey) -> Bool {
+  if later.points.size != earlier.points.size { return false }
+  for index, point in earlier.points {
+    if later.points[index] == point { continue }
+    version = point.version(before.replaced_count(id, index + 1))
+    if version > 0 and @replaced_points.get((id, index + 1, version)) != point { return false }
+  }
+
+  true
 }
 
 // **The finished list.** It has each complete survey once and nothing else, and its numbers have no
@@ -110,7 +129,7 @@ pub type Outcome =
 pub fn State.apply(edit self, report: Report) -> Outcome {
   spec earlier = (old @surveys).row(report.id)
 
-  claim succeeds == is_acceptable(report.action, earlier)
+  claim succeeds == (old self).accepts(report)
   claim if succeeds {
     @surveys.row(report.id) is some(later)
       and is_recorded(report.action, earlier, later)
@@ -163,24 +182,44 @@ fn State.act_on(edit self, report: Report) -> Outcome {
     :sample(number, measured) => {
       var found = @surveys.get(report.id) else fail Rejection.missing
       verdict = found.sample(number, measured)
-      @put_if_changed(report.id, found)
-      match verdict {
-        :valid(kept) => :sampled(kept.water(), found.progress())
-        :resample => :resample(number, measured.shortest_valid_core())
-      }
+      @save_point(report.id, number, found)
+      outcome_of(verdict, number, found)
     }
     :mark_lost(number) => {
       var found = @surveys.get(report.id) else fail Rejection.missing
       found.mark_lost(number)
-      @put_if_changed(report.id, found)
+      @save_point(report.id, number, found)
       :noted(found.progress())
+    }
+    :correct(number, version, correction) => {
+      var found = @surveys.get(report.id) else fail Rejection.missing
+      verdict = found.correct(number, version, correction, @replaced_count(report.id, number))
+
+      // The office can't yet be told of a change to a finished survey.
+      if @is_complete(report.id) and @surveys.get(report.id) != found { fail Rejection.settled }
+      @save_point(report.id, number, found)
+      outcome_of(verdict, number, found)
     }
   }
 }
 
-// The store saves any row that's put or edited in place, even if it's left as it was.
-fn State.put_if_changed(edit self, id: SurveyId, later: Survey) {
-  if @surveys.get(id) != later { @surveys.put(id, later) }
+// Saves a survey in which only this point may have changed, and keeps the version that it replaces.
+fn State.save_point(edit self, id: SurveyId, number: PointNumber, later: Survey) {
+  earlier = @surveys.get(id) else panic("the survey was just read")
+  if earlier == later { return }  // The store saves any row that's put, even if it's as it was.
+
+  replaced = earlier.point(number)
+  version = replaced.version(@replaced_count(id, number))
+  if version > 0 { @replaced_points.insert((id, number, version), replaced) }
+  @surveys.put(id, later)
+}
+
+fn outcome_of(verdict: Verdict, number: PointNumber, later: Survey) -> Outcome {
+  match verdict {
+    :valid(kept) => :sampled(kept.water(), later.progress())
+    :resample(shortest_core) => :resample(number, shortest_core)
+    :lost => :noted(later.progress())
+  }
 }
 
 // Starts a survey, or joins one that another crew has started.
@@ -191,16 +230,18 @@ fn State.open(edit self, id: SurveyId, count: PointCount) -> Progress {
   found.progress()
 }
 
-// `earlier` is the survey that the report names, or none if it hasn't been opened.
-spec fn is_acceptable(action: Action, earlier: Survey?) -> Bool {
-  found = earlier else return action is :open(_)
-  match action {
+spec fn State.accepts(self, report: Report) -> Bool {
+  found = @surveys.row(report.id) else return report.action is :open(_)
+  match report.action {
     :open(count) => found.points.size == count
     :sample(number, measured) => found.allows_sample(number, measured)
     :mark_lost(number) => found.allows(number, :lost)
+    :correct(number, version, correction) =>
+      found.allows_correction(number, version, correction, @count_replaced(report.id, number))
   }
 }
 
+// `earlier` is the survey that the report names, or none if it hasn't been opened.
 spec fn is_recorded(action: Action, earlier: Survey?, later: Survey) -> Bool {
   found = earlier
     else return action is :open(count)
@@ -209,16 +250,19 @@ spec fn is_recorded(action: Action, earlier: Survey?, later: Survey) -> Bool {
 
   match action {
     :open(_) => later == found
-    :sample(number, measured) => later.records_sample(found, number, measured)
+    :sample(number, measured) => later.records(found, number, :sample(measured))
     :mark_lost(number) => later.is_changed_only_at(found, number, :lost)
+    :correct(number, _, correction) => later.records(found, number, correction)
   }
 }
 
 // A short core gets a request to resample that point. Any other report gets the survey's progress
 // as the report left it, and a valid sample gets its own water equivalent too.
 spec fn is_answered(action: Action, later: Survey, outcome: Outcome) -> Bool {
-  :sample(number, measured) =
-    action else return outcome is :noted(progress) and progress == later.progress()
+  (number, measured) = match action {
+    :sample(point, sent) | :correct(point, _, :sample(sent)) => (point, sent)
+    else => return outcome is :noted(progress) and progress == later.progress()
+  }
 
   if 100 * measured.core < 90 * measured.depth {
     outcome is :resample(point, shortest_core)
@@ -254,22 +298,45 @@ pub fn State.progress(self, id: SurveyId) -> Progress {
 }
 
 // What a point held at one of its versions.
-pub data PointVersion { number: PointNumber, version: Size, point: Point }
+pub data PointVersion { number: PointNumber, version: Int, point: Point }
 
 // Returns each point's current version, in order.
 pub fn State.points(self, id: SurveyId) -> List<PointVersion> {
   found = @surveys.get(id) else fail Rejection.missing
   List.filled_by(found.points.size, index => {
     point = found.points[index]
-    PointVersion { number: index + 1, version: point.version(), point }
+    PointVersion {
+      number: index + 1,
+      version: point.version(@replaced_count(id, index + 1)),
+      point,
+    }
   })
 }
 
 // Returns a point's versions, from 1.
 pub fn State.history(self, id: SurveyId, number: PointNumber) -> List<PointVersion> {
   found = @surveys.get(id) else fail Rejection.missing
-  point = found.point(number)
-  if point.version() == 0 { [] } else { [PointVersion { number, version: 1, point }] }
+  current = found.point(number)
+  latest = current.version(@replaced_count(id, number))
+  List.filled_by(latest, index => {
+    version = index + 1
+    point = if version == latest { current } else { @replaced_point(id, number, version) }
+    PointVersion { number, version, point }
+  })
+}
+
+fn State.replaced_count(self, id: SurveyId, number: PointNumber) -> Size {
+  claim result == @count_replaced(id, number)
+
+  @replaced_points.count_under((id, number))
+}
+
+spec fn State.count_replaced(self, id: SurveyId, number: PointNumber) -> Int {
+  @replaced_points.count_in(:under((id, number)))
+}
+
+fn State.replaced_point(self, id: SurveyId, number: PointNumber, version: Size) -> Point {
+  @replaced_points.get((id, number, version)) else panic("a point's history has no gaps")
 }
 
 pub data Finished { number: Size, id: SurveyId, summary: Summary }

@@ -30,15 +30,18 @@ test "every short core forces a resample" (measured: reading.Measurements) {
   expect state.progress(id_of("rose")) == :open([], [1])
 }
 
+const bare_ground = reading.Measurements { depth: 0, core: 0, weight: 9, tare: 9, cutter_area: 1 }
+
 // Returns whether the rules allow an edit to a State in which alta is finished and rose is half
-// done.
+// done, with one correction.
 fn is_allowed(make_edit: fn(edit State) fails Rejection) -> Bool {
   var before = State {}
   for line in [
     "OPEN alta 2027-01-07 1",
     "LOST alta 2027-01-07 1",
     "OPEN rose 2027-01-07 2",
-    "LOST rose 2027-01-07 1",
+    "SAMPLE rose 2027-01-07 1 1500 1420 2780 2250 1117",
+    "CORRECT rose 2027-01-07 1 1 LOST",
   ] {
     tell(edit before, line)
   }
@@ -52,6 +55,16 @@ fn is_allowed(make_edit: fn(edit State) fails Rejection) -> Bool {
 test "the store refuses to undo a settled point" {
   expect not is_allowed(state => state.surveys.put(id_of("rose"), Survey(2)))
   expect not is_allowed(state => state.surveys.remove(id_of("rose")))
+}
+
+test "the store refuses to forget or rewrite a point's history" {
+  var corrected = Survey(2)
+  _ = corrected.sample(1, bare_ground)
+  expect not is_allowed(state => state.surveys.put(id_of("rose"), corrected))
+  expect is_allowed(state => state.save_point(id_of("rose"), 1, corrected))
+
+  expect not is_allowed(state => state.replaced_points.remove((id_of("rose"), 1, 1)))
+  expect not is_allowed(state => state.replaced_points.put((id_of("rose"), 1, 1), :needs_resample))
 }
 
 test "the store refuses to change a survey's number of points" {

@@ -5,7 +5,7 @@ must not panic
 import time
 import server/store
 import ./averages { Averages }
-import ./reading { Measurements, Reading }
+import ./reading { Measurements, Millimetres, Reading }
 import ./rejection { Rejection }
 
 pub const max_points = 1_000
@@ -25,12 +25,26 @@ pub SurveyId is Ordered
 
 pub type Point = unsampled | needs_resample | valid(Reading) | lost
 
-// A settled point needs nothing more from the crew, and never changes again.
+// A settled point needs nothing more from the crew, and only a correction changes it.
 pub fn Point.is_settled(self) -> Bool { self is :valid(_) | :lost }
 
-// A point is at version 0 until it first settles.
-pub fn Point.version(self) -> Size {
-  if @is_settled() { 1 } else { 0 }
+// A point is at version 0 until it first settles, and each later change replaces one version.
+pub fn Point.version(self, replaced_count: Size) -> Int {
+  if replaced_count == 0 and not @is_settled() { 0 } else { replaced_count + 1 }
+}
+
+// What a crew says that a point should hold.
+pub type Correction = sample(Measurements) | lost
+
+// A short core's numbers aren't kept, so one is as good as another.
+fn Point.holds(self, correction: Correction) -> Bool {
+  claim result == @records(correction)
+
+  match correction {
+    :sample(measured) if measured.is_short() => self is :needs_resample
+    :sample(measured) => self is :valid(kept) and kept.measured == measured
+    :lost => self is :lost
+  }
 }
 
 pub type Survey { pub readonly points: List<Point> } where 1 <= points.size <= max_points
@@ -51,15 +65,30 @@ pub fn Survey.point(self, number: PointNumber) -> Point fails Rejection {
   @points.get(number - 1) else fail Rejection.point
 }
 
-pub type Verdict = valid(Reading) | resample
+pub type Verdict = valid(Reading) | resample(shortest_core: Millimetres) | lost
 
 // A short core's weight is never used, so it's sent back without looking at that.
+fn judge(measured: Measurements) -> Verdict fails Rejection {
+  if measured.is_short() {
+    :resample(measured.shortest_valid_core())
+  } else {
+    :valid(Reading(measured))
+  }
+}
+
+fn Verdict.point(self) -> Point {
+  match self {
+    :valid(kept) => :valid(kept)
+    :resample(_) => :needs_resample
+    :lost => :lost
+  }
+}
+
 pub fn Survey.sample(edit self, number: PointNumber, measured: Measurements) -> Verdict
     fails Rejection {
-  claim if succeeds { (result is :resample) == measured.is_short() }
-  claim if succeeds and result is :valid(used) { used.measured == measured }
+  claim if succeeds { result.answers(:sample(measured)) }
   claim succeeds == (old self).allows_sample(number, measured)
-  claim if succeeds { @records_sample(old self, number, measured) }
+  claim if succeeds { @records(old self, number, :sample(measured)) }
   claim if fails { self == old self }
 
   // No new sample passes deep snow off as dry ground. Water is in tenths of a millimetre.
@@ -67,14 +96,9 @@ pub fn Survey.sample(edit self, number: PointNumber, measured: Measurements) -> 
     used.water() >= measured.depth / 5
   }
 
-  if measured.is_short() {
-    @set(number, :needs_resample)
-    return :resample
-  }
-
-  kept = Reading(measured)
-  @set(number, :valid(kept))
-  :valid(kept)
+  verdict = judge(measured)
+  @set(number, verdict.point())
+  verdict
 }
 
 pub fn Survey.mark_lost(edit self, number: PointNumber) fails Rejection {
@@ -85,6 +109,31 @@ pub fn Survey.mark_lost(edit self, number: PointNumber) fails Rejection {
   @set(number, :lost)
 }
 
+// `version` is the one that the crew means to replace. Repeating a correction succeeds, whatever
+// has happened since, so long as the point holds what it says.
+pub fn Survey.correct(
+  edit self,
+  number: PointNumber,
+  version: Int?,
+  correction: Correction,
+  replaced_count: Size,
+) -> Verdict fails Rejection {
+  claim if succeeds { result.answers(correction) }
+  claim succeeds == (old self).allows_correction(number, version, correction, replaced_count)
+  claim if succeeds { @records(old self, number, correction) }
+  claim if fails { self == old self }
+
+  current = @point(number)
+  latest = current.version(replaced_count)
+  if not (version is some(named) and 1 <= named <= latest) { fail Rejection.version }
+  is_repeat = current.holds(correction)
+  if not is_repeat and version != latest { fail Rejection.stale }
+
+  verdict: Verdict = if correction is :sample(measured) { judge(measured) } else { :lost }
+  if not is_repeat { @replace(number, verdict.point()) }
+  verdict
+}
+
 // Setting a point to what it already is succeeds, so that a report can be sent twice. That goes for
 // a light sample too, which saved data may hold.
 fn Survey.set(edit self, number: PointNumber, point: Point) fails Rejection {
@@ -93,22 +142,16 @@ fn Survey.set(edit self, number: PointNumber, point: Point) fails Rejection {
   current = @point(number)
   if current == point { return }
   if current.is_settled() { fail Rejection.settled }
-  if point is :valid(kept) and kept.is_light() { fail Rejection.light }
-  @points[number - 1] = point
+  @replace(number, point)
 }
 
-pub fn Survey.keeps_settled_points_of(self, earlier: Survey) -> Bool {
-  claim result
-    == (@points.size == earlier.points.size and every index, point in earlier.points {
-      if point is :valid(_) | :lost { @points[index] == point }
-    })
+// This is the only code that writes a point.
+fn Survey.replace(edit self, number: PointNumber, point: Point) fails Rejection {
+  proved require number <= @points.size
+  proved require if point is :valid(kept) { not kept.measured.is_short() }
 
-  if @points.size != earlier.points.size { return false }
-  for index, point in earlier.points {
-    if point.is_settled() and @points[index] != point { return false }
-  }
-
-  true
+  if point is :valid(kept) and kept.is_light() { fail Rejection.light }
+  @points[number - 1] = point
 }
 
 pub spec fn Survey.allows(self, number: Int, point: Point) -> Bool {
@@ -116,29 +159,53 @@ pub spec fn Survey.allows(self, number: Int, point: Point) -> Bool {
     and (current is :unsampled | :needs_resample or current == point)
 }
 
-// A point that needs a visit takes any short core, and any other sample that's possible and dense
-// enough.
+// A new sample may be any short core, or any other that's possible and dense enough.
+spec fn is_usable(measured: Measurements) -> Bool {
+  measured.is_short() or (measured.are_possible() and measured.are_dense_enough())
+}
+
 pub spec fn Survey.allows_sample(self, number: Int, measured: Measurements) -> Bool {
   match @points.get(number - 1) {
-    some(:unsampled | :needs_resample) =>
-      measured.is_short() or (measured.are_possible() and measured.are_dense_enough())
+    some(:unsampled | :needs_resample) => is_usable(measured)
     some(:valid(kept)) => kept.measured == measured
     some(:lost) | none => false
   }
 }
 
-pub spec fn Survey.records_sample(
+// What the point already holds may name any of its versions. Anything else has to name the current
+// one, and be fit for a first sample.
+pub spec fn Survey.allows_correction(
   self,
-  before: Survey,
   number: Int,
-  measured: Measurements,
+  version: Int?,
+  correction: Correction,
+  replaced_count: Int,
 ) -> Bool {
+  current = @points.get(number - 1) else return false
+  named = version else return false
+  if replaced_count == 0 and current is :unsampled | :needs_resample { return false }
+  if current.records(correction) { return 1 <= named <= replaced_count + 1 }
+  named == replaced_count + 1 and if correction is :sample(measured) { is_usable(measured) }
+}
+
+pub spec fn Point.records(self, sent: Correction) -> Bool {
+  :sample(measured) = sent else return self is :lost
+  if 100 * measured.core < 90 * measured.depth {
+    self is :needs_resample
+  } else {
+    self is :valid(kept) and kept.measured == measured
+  }
+}
+
+pub spec fn Survey.records(self, before: Survey, number: Int, sent: Correction) -> Bool {
   point = @points.get(number - 1) else return false
-  @is_changed_only_at(before, number, point)
-    and if measured.is_short() {
-      point is :needs_resample
-    } else {
-      point is :valid(kept) and kept.measured == measured
+  @is_changed_only_at(before, number, point) and point.records(sent)
+}
+
+spec fn Verdict.answers(self, sent: Correction) -> Bool {
+  @point().records(sent)
+    and if self is :resample(shortest_core) {
+      sent is :sample(measured) and shortest_core == measured.shortest_valid_core()
     }
 }
 
