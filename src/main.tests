@@ -475,6 +475,34 @@ test "a correction's checks are of its survey, its point, its version and then i
   })
 }
 
+test "a late SAMPLE or LOST can't bring back what a correction replaced" {
+  with_server(() => {
+    expect_session(reading_back)
+    expect_session("""
+      > CORRECT R 1 1 LOST
+      OK unsampled=3 resample=2
+      > SAMPLE R 1 1500 1420 2780 2250 1117
+      ERR stale
+      > LOST R 1
+      OK unsampled=3 resample=2
+      > CORRECT R 1 2 1500 1240 2780 2250 1117
+      RESAMPLE point=1 min_core_mm=1350
+      > SAMPLE R 1 1500 1420 2780 2250 1117
+      ERR stale
+      > LOST R 1
+      ERR stale
+      > SAMPLE R 2 1500 1420 2780 2250 1117
+      OK unsampled=3 resample=1 point_water_mm=474.5
+      > CORRECT R 1 3 1500 1420 2780 2250 1117
+      OK unsampled=3 resample=- point_water_mm=474.5
+      > SAMPLE R 1 1500 1420 2780 2250 1117
+      OK unsampled=3 resample=- point_water_mm=474.5
+      > SAMPLE R 1 1500 1240 2780 2250 1117
+      ERR settled
+      """)
+  })
+}
+
 // ## Failures
 
 const last_sample = "SAMPLE rose 2027-01-07 1 1500 1420 2780 2250 1117"
@@ -693,6 +721,45 @@ test "one crew's replies are the model's" {
       step = random_step()
       expect take_step("ann", step) == expected.handle(step)
     }
+  }))
+}
+
+// Opens each survey with two points and changes them at random. Returns the steps that were
+// acknowledged.
+fn make_changes(edit expected: Model, count: Size) -> List<Step> {
+  var acknowledged = List<Step>()
+  for index in 0..visits.size + count {
+    step = if visits.get(index) is some(visit) {
+      Step.open(visit, 2)
+    } else {
+      expected.random_change()
+    }
+
+    reply = take_step("ann", step)
+    expect reply == expected.handle(step)
+    if not reply.starts_with("ERR ") { acknowledged.push(step) }
+  }
+
+  acknowledged
+}
+
+fn every_query() -> List<Step> {
+  visits.flat_map(visit => [
+    Step.status(visit),
+    :points(visit),
+    :history(visit, 1),
+    :history(visit, 2),
+  ]) + [:finished(0)]
+}
+
+test "corrections follow the model, and no acknowledged line changes anything when it's sent again" {
+  with_server(() => simulate(only: [], () => {
+    var expected = Model()
+    acknowledged = make_changes(edit expected, 24)
+
+    // The model isn't told of these, so no later reply may show them.
+    for step in acknowledged { _ = take_step("ann", step) }
+    for step in every_query() { expect take_step("ann", step) == expected.handle(step) }
   }))
 }
 

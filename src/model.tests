@@ -112,6 +112,7 @@ fn Model.sample(edit self, visit: Visit, point: Int, core: Core) -> Text {
 // Takes a valid sample or a mark of lost that isn't a correction, or else returns the error.
 fn Model.report(edit self, visit: Visit, point: Int, sent: Version) -> Text? {
   if @current(visit, point) == sent { return none }
+  if @versions_of(visit, point).has(sent) { return "ERR stale" }
   if @is_settled(visit, point) { return "ERR settled" }
   if sent is :valid(core) and is_light(core) { return "ERR light" }
   @versions.get_or_insert((visit, point), []).push(sent)
@@ -261,6 +262,28 @@ pub fn random_step() -> Step {
     7 => :correct(visit, point, Sim.below(4), none)
     8..=10 => :correct(visit, point, Sim.below(4), random_core())
     else => :sample(visit, point, random_core())
+  }
+}
+
+// Most of these change a point, and many send numbers that it has held before. It's for surveys of
+// two points, so that they often finish and reopen.
+pub fn Model.random_change(self) -> Step {
+  visit = visits[if Sim.below(4) == 0 { 1 + Sim.below(2) } else { 0 }]
+  point = 1 + Sim.below(2)
+  version = @versions_of(visit, point).size + [0, 0, 0, 0, -1, 1][Sim.below(6)]
+  core = Core {
+    depth: 1_000,
+    length: [899, 900, 900][Sim.below(3)],
+    grams: [0, 300, 300, 301, 400][Sim.below(5)],
+    tare: 2_250,
+    area: 1_117,
+  }
+
+  match Sim.below(8) {
+    0 => :lost(visit, point)
+    1..=3 => :sample(visit, point, core)
+    4 => :correct(visit, point, version, none)
+    else => :correct(visit, point, version, core)
   }
 }
 

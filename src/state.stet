@@ -181,13 +181,13 @@ fn State.act_on(edit self, report: Report) -> Outcome {
     :open(count) => :noted(@open(report.id, count))
     :sample(number, measured) => {
       var found = @surveys.get(report.id) else fail Rejection.missing
-      verdict = found.sample(number, measured)
+      verdict = found.sample(number, measured, @replaced_versions(report.id, number))
       @save_point(report.id, number, found)
       outcome_of(verdict, number, found)
     }
     :mark_lost(number) => {
       var found = @surveys.get(report.id) else fail Rejection.missing
-      found.mark_lost(number)
+      found.mark_lost(number, @replaced_versions(report.id, number))
       @save_point(report.id, number, found)
       :noted(found.progress())
     }
@@ -234,8 +234,9 @@ spec fn State.accepts(self, report: Report) -> Bool {
   found = @surveys.row(report.id) else return report.action is :open(_)
   match report.action {
     :open(count) => found.points.size == count
-    :sample(number, measured) => found.allows_sample(number, measured)
-    :mark_lost(number) => found.allows(number, :lost)
+    :sample(number, measured) =>
+      found.allows_sample(number, measured, @replaced_versions(report.id, number))
+    :mark_lost(number) => found.allows_lost(number, @replaced_versions(report.id, number))
     :correct(number, version, correction) =>
       found.allows_correction(number, version, correction, @count_replaced(report.id, number))
   }
@@ -317,11 +318,12 @@ pub fn State.points(self, id: SurveyId) -> List<PointVersion> {
 pub fn State.history(self, id: SurveyId, number: PointNumber) -> List<PointVersion> {
   found = @surveys.get(id) else fail Rejection.missing
   current = found.point(number)
-  latest = current.version(@replaced_count(id, number))
-  List.filled_by(latest, index => {
-    version = index + 1
-    point = if version == latest { current } else { @replaced_point(id, number, version) }
-    PointVersion { number, version, point }
+  var points = @replaced_versions(id, number)
+  if current.version(points.size) > 0 { points.push(current) }
+  List.filled_by(points.size, index => PointVersion {
+    number,
+    version: index + 1,
+    point: points[index],
   })
 }
 
@@ -335,8 +337,10 @@ spec fn State.count_replaced(self, id: SurveyId, number: PointNumber) -> Int {
   @replaced_points.count_in(:under((id, number)))
 }
 
-fn State.replaced_point(self, id: SurveyId, number: PointNumber, version: Size) -> Point {
-  @replaced_points.get((id, number, version)) else panic("a point's history has no gaps")
+fn State.replaced_versions(self, id: SurveyId, number: PointNumber) -> List<Point> {
+  List.filled_by(@replaced_count(id, number), index => {
+    @replaced_points.get((id, number, index + 1)) else panic("a point's history has no gaps")
+  })
 }
 
 pub data Finished { number: Size, id: SurveyId, summary: Summary }

@@ -59,7 +59,7 @@ test "the store refuses to undo a settled point" {
 
 test "the store refuses to forget or rewrite a point's history" {
   var corrected = Survey(2)
-  _ = corrected.sample(1, bare_ground)
+  _ = corrected.sample(1, bare_ground, [])
   expect not is_allowed(state => state.surveys.put(id_of("rose"), corrected))
   expect is_allowed(state => state.save_point(id_of("rose"), 1, corrected))
 
@@ -69,7 +69,7 @@ test "the store refuses to forget or rewrite a point's history" {
 
 test "the store refuses to change a survey's number of points" {
   var longer = Survey(3)
-  longer.mark_lost(1)
+  longer.mark_lost(1, [])
   expect not is_allowed(state => state.surveys.put(id_of("rose"), longer))
 }
 

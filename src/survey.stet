@@ -84,10 +84,15 @@ fn Verdict.point(self) -> Point {
   }
 }
 
-pub fn Survey.sample(edit self, number: PointNumber, measured: Measurements) -> Verdict
-    fails Rejection {
+// Here and below, `replaced` is the point's earlier versions.
+pub fn Survey.sample(
+  edit self,
+  number: PointNumber,
+  measured: Measurements,
+  replaced: [Point],
+) -> Verdict fails Rejection {
   claim if succeeds { result.answers(:sample(measured)) }
-  claim succeeds == (old self).allows_sample(number, measured)
+  claim succeeds == (old self).allows_sample(number, measured, replaced)
   claim if succeeds { @records(old self, number, :sample(measured)) }
   claim if fails { self == old self }
 
@@ -97,16 +102,16 @@ pub fn Survey.sample(edit self, number: PointNumber, measured: Measurements) -> 
   }
 
   verdict = judge(measured)
-  @set(number, verdict.point())
+  @set(number, verdict.point(), replaced)
   verdict
 }
 
-pub fn Survey.mark_lost(edit self, number: PointNumber) fails Rejection {
-  claim succeeds == (old self).allows(number, :lost)
+pub fn Survey.mark_lost(edit self, number: PointNumber, replaced: [Point]) fails Rejection {
+  claim succeeds == (old self).allows_lost(number, replaced)
   claim if succeeds { @is_changed_only_at(old self, number, :lost) }
   claim if fails { self == old self }
 
-  @set(number, :lost)
+  @set(number, :lost, replaced)
 }
 
 // `version` is the one that the crew means to replace. Repeating a correction succeeds, whatever
@@ -136,11 +141,14 @@ pub fn Survey.correct(
 
 // Setting a point to what it already is succeeds, so that a report can be sent twice. That goes for
 // a light sample too, which saved data may hold.
-fn Survey.set(edit self, number: PointNumber, point: Point) fails Rejection {
+fn Survey.set(edit self, number: PointNumber, point: Point, replaced: [Point]) fails Rejection {
   proved require if point is :valid(kept) { not kept.measured.is_short() }
 
   current = @point(number)
   if current == point { return }
+
+  // It may be a late repeat.
+  if point.is_settled() and replaced.has(point) { fail Rejection.stale }
   if current.is_settled() { fail Rejection.settled }
   @replace(number, point)
 }
@@ -154,9 +162,12 @@ fn Survey.replace(edit self, number: PointNumber, point: Point) fails Rejection 
   @points[number - 1] = point
 }
 
-pub spec fn Survey.allows(self, number: Int, point: Point) -> Bool {
-  @points.get(number - 1) is some(current)
-    and (current is :unsampled | :needs_resample or current == point)
+pub spec fn Survey.allows_lost(self, number: Int, replaced: [Point]) -> Bool {
+  match @points.get(number - 1) {
+    some(:unsampled | :needs_resample) => not replaced.has(:lost)
+    some(:lost) => true
+    some(:valid(_)) | none => false
+  }
 }
 
 // A new sample may be any short core, or any other that's possible and dense enough.
@@ -164,9 +175,15 @@ spec fn is_usable(measured: Measurements) -> Bool {
   measured.is_short() or (measured.are_possible() and measured.are_dense_enough())
 }
 
-pub spec fn Survey.allows_sample(self, number: Int, measured: Measurements) -> Bool {
+pub spec fn Survey.allows_sample(
+  self,
+  number: Int,
+  measured: Measurements,
+  replaced: [Point],
+) -> Bool {
   match @points.get(number - 1) {
     some(:unsampled | :needs_resample) => is_usable(measured)
+      and (measured.is_short() or every point in replaced { not point.records(:sample(measured)) })
     some(:valid(kept)) => kept.measured == measured
     some(:lost) | none => false
   }
