@@ -503,6 +503,149 @@ test "a late SAMPLE or LOST can't bring back what a correction replaced" {
   })
 }
 
+const typo_in_finished_survey = """
+  > SAMPLE R 2 1600 1510 3730 2250 1117
+  OK unsampled=3 resample=- point_water_mm=1325.0
+  > LOST R 3
+  COMPLETE depth_mm=1550.0 water_mm=899.8 density_kg_m3=580 valid=2 lost=1
+  > CORRECT R 2 1 1600 1510 2830 2250 1117
+  COMPLETE depth_mm=1550.0 water_mm=496.9 density_kg_m3=321 valid=2 lost=1 point_water_mm=519.2
+  > FINISHED 0
+  OK count=2
+  number=1 course=rose date=2027-01-07 depth_mm=1550.0 water_mm=899.8 density_kg_m3=580 valid=2 lost=1
+  number=2 course=rose date=2027-01-07 depth_mm=1550.0 water_mm=496.9 density_kg_m3=321 valid=2 lost=1 replaces=1
+  """
+
+const repeats_and_refusals = """
+  > CORRECT R 2 1 1600 1510 2830 2250 1117
+  COMPLETE depth_mm=1550.0 water_mm=496.9 density_kg_m3=321 valid=2 lost=1 point_water_mm=519.2
+  > CORRECT R 2 2 1600 1510 2830 2250 1117
+  COMPLETE depth_mm=1550.0 water_mm=496.9 density_kg_m3=321 valid=2 lost=1 point_water_mm=519.2
+  > SAMPLE R 2 1600 1510 2830 2250 1117
+  COMPLETE depth_mm=1550.0 water_mm=496.9 density_kg_m3=321 valid=2 lost=1 point_water_mm=519.2
+  > CORRECT R 2 3 1600 1510 2830 2250 1117
+  ERR version
+  > CORRECT R 2 1 1600 1510 2840 2250 1117
+  ERR stale
+  > SAMPLE R 2 1600 1510 3730 2250 1117
+  ERR stale
+  > SAMPLE R 2 1600 1510 2840 2250 1117
+  ERR settled
+  > CORRECT R 2 2 1600 1510 2250 2250 1117
+  ERR light
+  > CORRECT R 2 2 1600 1601 2830 2250 1117
+  ERR overlong
+  > FINISHED 2
+  OK count=0
+  """
+
+const lost_and_found = """
+  > CORRECT R 3 1 1400 1330 2750 2250 1117
+  COMPLETE depth_mm=1500.0 water_mm=480.4 density_kg_m3=320 valid=3 lost=0 point_water_mm=447.6
+  > LOST R 3
+  ERR stale
+  > CORRECT R 3 2 LOST
+  COMPLETE depth_mm=1550.0 water_mm=496.9 density_kg_m3=321 valid=2 lost=1
+  > CORRECT R 3 1 1400 1330 2750 2250 1117
+  ERR stale
+  > FINISHED 2
+  OK count=2
+  number=3 course=rose date=2027-01-07 depth_mm=1500.0 water_mm=480.4 density_kg_m3=320 valid=3 lost=0 replaces=2
+  number=4 course=rose date=2027-01-07 depth_mm=1550.0 water_mm=496.9 density_kg_m3=321 valid=2 lost=1 replaces=3
+  """
+
+const reopening = """
+  > CORRECT R 1 1 1500 1240 2780 2250 1117
+  RESAMPLE point=1 min_core_mm=1350
+  > CORRECT R 1 1 1500 1240 2780 2250 1117
+  RESAMPLE point=1 min_core_mm=1350
+  > SAMPLE R 1 1500 1420 2780 2250 1117
+  ERR stale
+  > STATUS R
+  OK unsampled=- resample=1
+  > CORRECT R 2 2 1600 1520 2830 2250 1117
+  OK unsampled=- resample=1 point_water_mm=519.2
+  > SAMPLE R 1 1520 1450 2800 2250 1117
+  COMPLETE depth_mm=1560.0 water_mm=505.8 density_kg_m3=324 valid=2 lost=1 point_water_mm=492.4
+  > FINISHED 4
+  OK count=2
+  number=5 course=rose date=2027-01-07 state=withdrawn replaces=4
+  number=6 course=rose date=2027-01-07 depth_mm=1560.0 water_mm=505.8 density_kg_m3=324 valid=2 lost=1 replaces=5
+  """
+
+const after_a_crash = """
+  > FINISHED 0
+  OK count=6
+  number=1 course=rose date=2027-01-07 depth_mm=1550.0 water_mm=899.8 density_kg_m3=580 valid=2 lost=1
+  number=2 course=rose date=2027-01-07 depth_mm=1550.0 water_mm=496.9 density_kg_m3=321 valid=2 lost=1 replaces=1
+  number=3 course=rose date=2027-01-07 depth_mm=1500.0 water_mm=480.4 density_kg_m3=320 valid=3 lost=0 replaces=2
+  number=4 course=rose date=2027-01-07 depth_mm=1550.0 water_mm=496.9 density_kg_m3=321 valid=2 lost=1 replaces=3
+  number=5 course=rose date=2027-01-07 state=withdrawn replaces=4
+  number=6 course=rose date=2027-01-07 depth_mm=1560.0 water_mm=505.8 density_kg_m3=324 valid=2 lost=1 replaces=5
+  > HISTORY R 1
+  OK count=3
+  point=1 version=1 state=valid depth_mm=1500 core_mm=1420 weight_g=2780 tare_g=2250 area_mm2=1117 water_mm=474.5 density_kg_m3=316
+  point=1 version=2 state=resample
+  point=1 version=3 state=valid depth_mm=1520 core_mm=1450 weight_g=2800 tare_g=2250 area_mm2=1117 water_mm=492.4 density_kg_m3=324
+  """
+
+const before_first_finish = """
+  > OPEN A 2
+  OK unsampled=1,2 resample=-
+  > LOST A 1
+  OK unsampled=2 resample=-
+  > CORRECT A 1 1 0 0 2250 2250 1117
+  OK unsampled=2 resample=- point_water_mm=0.0
+  > LOST A 2
+  COMPLETE depth_mm=0.0 water_mm=0.0 density_kg_m3=- valid=1 lost=1
+  > POINTS A
+  OK count=2
+  point=1 version=2 state=valid depth_mm=0 core_mm=0 weight_g=2250 tare_g=2250 area_mm2=1117 water_mm=0.0 density_kg_m3=-
+  point=2 version=1 state=lost
+  > FINISHED 6
+  OK count=1
+  number=7 course=alta date=2027-01-07 depth_mm=0.0 water_mm=0.0 density_kg_m3=- valid=1 lost=1
+  > HISTORY A 3
+  ERR point
+  > POINTS peak 2027-01-07
+  ERR missing
+  > CORRECT A 1 2 GONE
+  ERR arguments
+  """
+
+test "a finished survey is corrected, reopened and finished again, and the office hears of each" {
+  with_server(() => {
+    for session in [
+      reading_back,
+      typo_in_finished_survey,
+      repeats_and_refusals,
+      lost_and_found,
+      reopening,
+    ] {
+      expect_session(session)
+    }
+
+    restart(:crash)
+    close("ann")
+    expect_session(after_a_crash)
+    expect_session(before_first_finish)
+  })
+}
+
+test "a correction gets a row even if it leaves the figures as they were" {
+  with_server(() => expect_session("""
+    > OPEN R 1
+    OK unsampled=1 resample=-
+    > SAMPLE R 1 1500 1420 2780 2250 1117
+    {completed}
+    > CORRECT R 1 1 1500 1430 2780 2250 1117
+    {completed}
+    > FINISHED 1
+    OK count=1
+    number=2 course=rose date=2027-01-07 {results} replaces=1
+    """))
+}
+
 // ## Failures
 
 const last_sample = "SAMPLE rose 2027-01-07 1 1500 1420 2780 2250 1117"
@@ -706,6 +849,29 @@ test "an open survey with a light sample takes no new one, and finishes with the
     restart(:power_cut)
     expect send("office", "FINISHED 1")
       == "OK count=1\nnumber=2 course=alta date=2027-01-07 {old_results}"
+  })
+}
+
+test "a light sample in old data can be corrected, but not brought back" {
+  with_old_data(() => {
+    expect_session("""
+      > CORRECT R 2 1 1600 1510 2250 2250 1117
+      COMPLETE {old_results} point_water_mm=0.0
+      > CORRECT R 2 1 1600 1510 2830 2250 1117
+      COMPLETE depth_mm=1550.0 water_mm=496.9 density_kg_m3=321 valid=2 lost=0 point_water_mm=519.2
+      > CORRECT R 2 2 1600 1510 2250 2250 1117
+      ERR light
+      > HISTORY R 2
+      OK count=2
+      point=2 version=1 state=valid depth_mm=1600 core_mm=1510 weight_g=2250 tare_g=2250 area_mm2=1117 water_mm=0.0 density_kg_m3=0
+      point=2 version=2 state=valid depth_mm=1600 core_mm=1510 weight_g=2830 tare_g=2250 area_mm2=1117 water_mm=519.2 density_kg_m3=325
+      > FINISHED 0
+      OK count=2
+      number=1 course=rose date=2027-01-07 depth_mm=1550.0 water_mm=237.3 density_kg_m3=153 valid=2 lost=0
+      number=2 course=rose date=2027-01-07 depth_mm=1550.0 water_mm=496.9 density_kg_m3=321 valid=2 lost=0 replaces=1
+      > SAMPLE R 2 1600 1510 2250 2250 1117
+      ERR stale
+      """)
   })
 }
 

@@ -40,7 +40,8 @@ pub type Model {
   counts: Map<Visit, Int> = Map(),
   versions: Map<(Visit, Int), List<Version>> = Map(),
   short: Set<(Visit, Int)> = Set(),
-  finished: List<Visit> = [],
+  rows: List<Text> = [],
+  last_rows: Map<Visit, Int> = Map(),
 }
 
 pub Model is Equal
@@ -49,15 +50,6 @@ pub fn Model.new() -> Model { Model {} }
 
 // Returns the reply. An error is just "ERR" and its name.
 pub fn Model.handle(edit self, step: Step) -> Text {
-  reply = @reply_to(step)
-  for visit, _ in @counts {
-    if @unsettled(visit).is_empty() { _ = @finished.push_unique(visit) }
-  }
-
-  reply
-}
-
-fn Model.reply_to(edit self, step: Step) -> Text {
   match step {
     :open(visit, count) => {
       if @counts.get_or_insert(visit, count) != count { return "ERR conflict" }
@@ -82,14 +74,8 @@ fn Model.reply_to(edit self, step: Step) -> Text {
       counted(List.filled_by(all.size, i => "point={point} version={i + 1} {describe(all[i])}"))
     }
     :finished(after) => {
-      if after > @finished.size { return "ERR cursor" }
-      var reply = "OK count={@finished.size - after}"
-      for index in after..@finished.size {
-        visit = @finished[index]
-        reply.add("\nnumber={index + 1} course={visit.course} date={visit.date} {@results(visit)}")
-      }
-
-      reply
+      if after > @rows.size { return "ERR cursor" }
+      counted(@rows[after..].first_items(100))
     }
   }
 }
@@ -115,7 +101,7 @@ fn Model.report(edit self, visit: Visit, point: Int, sent: Version) -> Text? {
   if @versions_of(visit, point).has(sent) { return "ERR stale" }
   if @is_settled(visit, point) { return "ERR settled" }
   if sent is :valid(core) and is_light(core) { return "ERR light" }
-  @versions.get_or_insert((visit, point), []).push(sent)
+  @add_version(visit, point, sent)
   none
 }
 
@@ -137,11 +123,22 @@ fn Model.correct(edit self, visit: Visit, point: Int, version: Int, core: Core?)
       if is_light(numbers) { return "ERR light" }
     }
 
-    if @unsettled(visit).is_empty() { return "ERR settled" }
-    @versions.get_or_insert((visit, point), []).push(sent)
+    @add_version(visit, point, sent)
   }
 
   if core is some(numbers) { @acknowledge(visit, point, numbers) } else { @status(visit) }
+}
+
+fn Model.add_version(edit self, visit: Visit, point: Int, version: Version) {
+  was_open = not @unsettled(visit).is_empty()
+  @versions.get_or_insert((visit, point), []).push(version)
+  is_open = not @unsettled(visit).is_empty()
+  if was_open and is_open { return }
+
+  news: Text = if is_open { "state=withdrawn" } else { @results(visit) }
+  ending: Text = if @last_rows.get(visit) is some(number) { " replaces={number}" } else { "" }
+  @rows.push("number={@rows.size + 1} course={visit.course} date={visit.date} {news}{ending}")
+  @last_rows[visit] = @rows.size
 }
 
 fn Model.acknowledge(self, visit: Visit, point: Int, core: Core) -> Text {

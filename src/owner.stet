@@ -24,13 +24,11 @@ pub fn serve() {
     if answer is :accepted(:resample(point, _)) { log_resample(report.id, point) }
 
     // This goes by what's saved, and not by the answer, so a repeated report isn't logged again.
-    news = database.state().finished_after(logged_count) catch _ {
-      panic("no finished survey is ever removed")
-    }
+    news = database.state().finished_after(logged_count) catch _ { panic("no row is ever removed") }
 
-    for finished in news {
-      log_completion(finished)
-      logged_count = finished.number
+    for row in news {
+      log_row(row)
+      logged_count = row.number
     }
 
     answer
@@ -81,11 +79,14 @@ fn log_resample(id: SurveyId, point: Int) {
   logging.log(:info, "resample requested", fields_of(id), numbers: [("point", point)])
 }
 
-fn log_completion(finished: Finished) {
-  results: (LogLine, LogLine) = ("results", "{replies.of_summary(finished.summary)}")
-  logging.log(:info, "course complete", fields_of(finished.id) + [results], numbers: [
-    ("number", finished.number),
-  ])
+fn log_row(row: Finished) {
+  var numbers: List<(LogLine, Int)> = [("number", row.number)]
+  if row.entry.replaces is some(previous) { numbers.push(("replaces", previous)) }
+
+  summary =
+    row.entry.results else return logging.log(:info, "course withdrawn", fields_of(row.id), numbers)
+  results: (LogLine, LogLine) = ("results", "{replies.of_summary(summary)}")
+  logging.log(:info, "course complete", fields_of(row.id) + [results], numbers)
 }
 
 fn fields_of(id: SurveyId) -> List<(LogLine, LogLine)> {

@@ -32,8 +32,10 @@ pub fn of_points(rows: [PointVersion]) -> Text {
 
 pub fn of_finished(page: [Finished]) -> Text {
   var reply = "OK count={page.size}"
-  for Finished { number, id, summary } in page {
-    reply.add("\nnumber={number} course={id.course} date={id.date} {of_summary(summary)}")
+  for Finished { number, id, entry } in page {
+    reply.add("\nnumber={number} course={id.course} date={id.date} ")
+    reply.add(if entry.results is some(summary) { of_summary(summary) } else { "state=withdrawn" })
+    if entry.replaces is some(previous) { reply.add(" replaces={previous}") }
   }
 
   reply

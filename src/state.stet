@@ -19,9 +19,23 @@ pub type State {
   // from the survey, which is written whole, so that a long history doesn't slow its reports.
   replaced_points: store.Table<(SurveyId, PointNumber, Size), Point> = store.Table(),
 
-  // The complete surveys, numbered from 1 in the order that they finished. The office pulls by that
-  // number, so it can't miss a survey that's reported late with an earlier date.
-  finished: store.Table<Size, SurveyId> = store.Table(),
+  // Which survey each of the office's rows is for, numbered from 1 in the order that they were
+  // added. The office pulls by that number, so it can't miss a survey that's reported late with an
+  // earlier date.
+  finished: store.Table<Size, SurveyId, store.InMemory, FinishedIndexes> = store.Table(),
+
+  // What each row says, once its survey has more than one. Until then the survey is just as it was
+  // listed, so its row is read from it. That's how data from before corrections keeps its rows.
+  entries: store.Table<Size, Entry> = store.Table(),
+}
+
+// A row with no results withdraws its survey. `replaces` is that survey's previous row.
+pub data Entry { results: Summary?, replaces: Size? }
+
+data FinishedIndexes { survey: store.Index<SurveyId> }
+
+FinishedIndexes is store.Indexes<Size, SurveyId> {
+  fn add_keys(edit self, _number: Size, id: SurveyId) { @survey.add(id) }
 }
 
 pub State is store.Tables
@@ -42,8 +56,14 @@ pub State is saved_state.Stored {
     proved require kept_points
 
     list_is_fixed = after.finished.all_old_rows(before.finished, _ => false)
-    kept_numbers = tx.keeps_rule("a finished survey keeps its number", list_is_fixed)
-    proved require kept_numbers
+      and after.entries.all_old_rows(before.entries, _ => false)
+      and after.surveys.all_changes(before.surveys, (id, _, _) => {
+        number = before.last_row(id) else return true
+        after.entry(number, id) == before.entry(number, id)
+      })
+
+    kept_rows = tx.keeps_rule("a row never changes once it's listed", list_is_fixed)
+    proved require kept_rows
 
     // Reading the new rows by number also finds a gap in the numbers, as a row that's none.
     old_size = before.finished.size()
@@ -52,13 +72,13 @@ pub State is saved_state.Stored {
       i => after.finished.get(old_size + 1 + i),
     )
     each_is_listed = after.surveys.all_changes(before.surveys, (id, _, _) => {
-      added.count(listed => listed == id) == if after.finished_since(before, id) { 1 } else { 0 }
+      added.count(listed => listed == id) == if after.owes_row(before, id) { 1 } else { 0 }
     })
 
     none_is_extra = after.finished.size() >= old_size
-      and added.all(listed => listed is some(id) and after.finished_since(before, id))
+      and added.all(listed => listed is some(id) and after.owes_row(before, id))
     kept_list =
-      tx.keeps_rule("a survey is listed once, as it completes", each_is_listed and none_is_extra)
+      tx.keeps_rule("a survey gets one row as its results change", each_is_listed and none_is_extra)
     proved require kept_list
 
     if not tx.skips_proof {
@@ -113,8 +133,9 @@ spec fn State.adds_no_light_sample_to(self, before: State) -> Bool {
   }
 }
 
-fn State.finished_since(self, before: State, id: SurveyId) -> Bool {
-  @is_complete(id) and not before.is_complete(id)
+// The office hears of any change that leaves a survey complete, or reopens it.
+fn State.owes_row(self, before: State, id: SurveyId) -> Bool {
+  (@is_complete(id) or before.is_complete(id)) and @surveys.get(id) != before.surveys.get(id)
 }
 
 // ## Reports
@@ -143,8 +164,10 @@ pub fn State.apply(edit self, report: Report) -> Outcome {
     }
   }
 
-  // Results that the office may have filed never change.
-  claim if (old self).is_complete(report.id) { @surveys.row(report.id) == earlier }
+  // Only a correction changes results that the office may have filed.
+  claim if (old self).is_complete(report.id) and report.action is not :correct(..) {
+    @surveys.row(report.id) == earlier
+  }
 
   // A refused report changes nothing.
   claim if fails {
@@ -154,8 +177,8 @@ pub fn State.apply(edit self, report: Report) -> Outcome {
   // A report that leaves its survey as it was writes nothing, so it needs no room on the disk.
   claim if @surveys.row(report.id) == earlier { identical(self, old self) }
 
-  // A survey gets the next number as it completes, and no other report touches the list.
-  claim if @finished_since(old self, report.id) {
+  // A change that the office has to hear of gets the next number, and no other touches the list.
+  claim if @owes_row(old self, report.id) {
     @finished.size() == (old @finished).size() + 1
       and @finished.row(@finished.size()) == report.id
       and @finished.differs_only_at(old @finished, @finished.size())
@@ -165,13 +188,30 @@ pub fn State.apply(edit self, report: Report) -> Outcome {
 
   claim if (old self).lists_each_once() { @lists_each_once() }
 
-  was_complete = @is_complete(report.id)
+  before = @surveys.get(report.id)
   outcome = @act_on(report)
-  if @is_complete(report.id) and not was_complete {
-    @finished.insert(@finished.size() + 1, report.id)
+  if before is some(was)
+      and @surveys.get(report.id) is some(now)
+      and (was.is_complete() or now.is_complete())
+      and now != was {
+    @add_row(report.id, was.results(), now.results())
   }
 
   outcome
+}
+
+fn State.add_row(edit self, id: SurveyId, old_results: Summary?, results: Summary?) {
+  number = @finished.size() + 1
+  if @last_row(id) is some(previous) {
+    // The survey's first row can no longer be read from it.
+    if not @entries.has(previous) {
+      @entries.insert(previous, Entry { results: old_results, replaces: none })
+    }
+
+    @entries.insert(number, Entry { results, replaces: previous })
+  }
+
+  @finished.insert(number, id)
 }
 
 fn State.act_on(edit self, report: Report) -> Outcome {
@@ -194,9 +234,6 @@ fn State.act_on(edit self, report: Report) -> Outcome {
     :correct(number, version, correction) => {
       var found = @surveys.get(report.id) else fail Rejection.missing
       verdict = found.correct(number, version, correction, @replaced_count(report.id, number))
-
-      // The office can't yet be told of a change to a finished survey.
-      if @is_complete(report.id) and @surveys.get(report.id) != found { fail Rejection.settled }
       @save_point(report.id, number, found)
       outcome_of(verdict, number, found)
     }
@@ -343,26 +380,25 @@ fn State.replaced_versions(self, id: SurveyId, number: PointNumber) -> List<Poin
   })
 }
 
-pub data Finished { number: Size, id: SurveyId, summary: Summary }
+pub data Finished { number: Size, id: SurveyId, entry: Entry }
 
 pub fn State.finished_count(self) -> Size { @finished.size() }
 
-// Returns the next page of finished surveys, which is empty once the caller has them all.
+// Returns the next page of the office's rows, which is empty once the caller has them all.
 pub fn State.finished_after(self, cursor: Size) -> List<Finished> {
   claim succeeds == (cursor <= @finished.size())
   claim if succeeds { result.size == min(@finished.size() - cursor, 100) }
 
-  // The page goes on from the cursor, and each survey on it has its own results.
+  // The page goes on from the cursor, and each row on it says what the list does.
   claim if succeeds {
     every index, row in result {
       row.number == cursor + 1 + index
         and @finished.row(row.number) == row.id
-        and @surveys.row(row.id) is some(saved)
-        and saved.progress() == :complete(row.summary)
+        and row.entry == @entry(row.number, row.id)
     }
   }
 
-  // An office that's ahead of this server would skip surveys without knowing it.
+  // An office that's ahead of this server would skip rows without knowing it.
   if cursor > @finished.size() { fail Rejection.cursor }
 
   List.filled_by(min(@finished.size() - cursor, page_size), i => @finished_at(cursor + 1 + i))
@@ -370,7 +406,22 @@ pub fn State.finished_after(self, cursor: Size) -> List<Finished> {
 
 fn State.finished_at(self, number: Size) -> Finished {
   id = @finished.get(number) else panic("the finished list has no gaps")
-  found = @surveys.get(id) else panic("no survey is ever removed")
-  :complete(summary) = found.progress() else panic("only complete surveys are listed")
-  Finished { number, id, summary }
+  Finished { number, id, entry: @entry(number, id) }
+}
+
+// What the row with this number says, given the survey that it's for.
+fn State.entry(self, number: Size, id: SurveyId) -> Entry {
+  @entries.get(number) else Entry { results: @results(id), replaces: none }
+}
+
+fn State.results(self, id: SurveyId) -> Summary? { @surveys.get(id)?.results() }
+
+// Returns none if the survey has never finished.
+fn State.last_row(self, id: SurveyId) -> Size? {
+  claim if result is some(number) { @finished.row(number) == id }
+  claim every other: Size {
+    if @finished.row(other) == id { result is some(number) and other <= number }
+  }
+
+  @finished.all_with_key(it => it.survey, id).reversed().limit(1).keys().first()
 }

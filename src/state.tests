@@ -20,6 +20,19 @@ test "finished surveys come 100 at a time" {
   expect state.finished_after(100).map(row => row.id) == [id_of("101")]
 }
 
+test "a page may end between a row and the one that replaces it" {
+  var state = State {}
+  tell(edit state, "OPEN rose 2027-01-07 1")
+  tell(edit state, "LOST rose 2027-01-07 1")
+  for version in 1..=100 {
+    tell(edit state, "CORRECT rose 2027-01-07 1 {version} 0 0 {version} {version} 1117")
+  }
+
+  expect state.finished_after(0).size == 100
+  expect state.finished_after(100).map(row => (row.number, row.entry.replaces))
+    == [(101, some(100))]
+}
+
 test "every short core forces a resample" (measured: reading.Measurements) {
   reading.Measurements { depth, core, weight, tare, cutter_area } = measured
   if 10 * core >= 9 * depth { return }
@@ -80,6 +93,16 @@ test "the store refuses to list a survey too soon, twice or not at all" {
   expect not is_allowed(state => state.finished.remove(1))
   expect not is_allowed(state => {
     _ = state.act_on(Report { id: id_of("rose"), action: :mark_lost(2) })
+  })
+}
+
+test "the store refuses to correct a finished survey without a new row, or to change its old one" {
+  correction = Report { id: id_of("alta"), action: :correct(1, 1, :sample(bare_ground)) }
+  expect is_allowed(state => { _ = state.apply(correction) })
+  expect not is_allowed(state => { _ = state.act_on(correction) })
+  expect not is_allowed(state => {
+    _ = state.act_on(correction)
+    state.finished.insert(2, id_of("alta"))
   })
 }
 

@@ -33,19 +33,18 @@ pub fn pull_all(state: State) -> List<Finished> {
   proved require state.lists_each_once()
   claim terminates
 
-  // It misses no complete survey, gets none twice, and gets each one's own results.
+  // It misses no complete survey.
   claim succeeds and every id: SurveyId {
     if state.is_complete(id) {
       any row in result { row.id == id }
     }
   }
 
-  claim succeeds and every i, row in result {
-    every j in 0..i { result[j].id != row.id }
-  }
-
-  claim succeeds and every row in result {
-    state.surveys.row(row.id) is some(saved) and saved.progress() == :complete(row.summary)
+  // It gets every row once, in order.
+  claim succeeds and result.size == state.finished.size() and every index, row in result {
+    row.number == index + 1
+      and state.finished.row(index + 1) == row.id
+      and row.entry == state.entry(row.number, row.id)
   }
 
   var pulled = List<Finished>()
@@ -55,8 +54,7 @@ pub fn pull_all(state: State) -> List<Finished> {
     invariant every index, row in pulled {
       row.number == index + 1
         and state.finished.row(index + 1) == row.id
-        and state.surveys.row(row.id) is some(saved)
-        and saved.progress() == :complete(row.summary)
+        and row.entry == state.entry(row.number, row.id)
     }
 
     page = state.finished_after(pulled.last()?.number else 0)

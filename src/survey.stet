@@ -264,6 +264,13 @@ pub fn Survey.progress(self) -> Progress {
   :open(@numbers_of(:unsampled), @numbers_of(:needs_resample))
 }
 
+// Returns none while the survey is open.
+pub fn Survey.results(self) -> Summary? {
+  claim result == if @progress() is :complete(summary) { some(summary) } else { none }
+
+  if @is_complete() { @summary() } else { none }
+}
+
 fn Survey.summary(self) -> Summary {
   claim result.valid == @points.count(point => point is :valid(_))
   claim result.lost == @points.count(point => point is :lost)
