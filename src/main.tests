@@ -646,6 +646,35 @@ test "a correction gets a row even if it leaves the figures as they were" {
     """))
 }
 
+test "each correction that makes a version is logged once, and so is each new row" {
+  with_server(() => {
+    _ = send("ann", "OPEN rose 2027-01-07 1")
+    _ = send("ann", "LOST rose 2027-01-07 1")
+    since = checkpoint()
+    for _ in 0..2 {
+      _ = send("ann", "CORRECT rose 2027-01-07 1 1 1500 1420 2780 2250 1117")
+    }
+
+    expect send("ann", "CORRECT rose 2027-01-07 1 1 LOST").starts_with("ERR stale ")
+    for _ in 0..2 {
+      _ = send("ann", "CORRECT rose 2027-01-07 1 2 1500 1240 2780 2250 1117")
+    }
+
+    _ = send("ann", "SAMPLE rose 2027-01-07 1 1500 1430 2780 2250 1117")
+
+    rose = `course="rose" date="2027-01-07"`
+    expect since.log_lines() == [
+      "info: point corrected {rose} point=1 version=2",
+      "info: course complete {rose} results=\"{results}\" number=2 replaces=1",
+      "info: point corrected {rose} point=1 version=3",
+      "info: resample requested {rose} point=1",
+      "info: course withdrawn {rose} number=3 replaces=2",
+      "info: resample requested {rose} point=1",
+      "info: course complete {rose} results=\"{results}\" number=4 replaces=3",
+    ]
+  })
+}
+
 // ## Failures
 
 const last_sample = "SAMPLE rose 2027-01-07 1 1500 1420 2780 2250 1117"

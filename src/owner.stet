@@ -20,10 +20,16 @@ pub shared port Reports = mailbox.Mailbox<Report, Answer>
 pub fn serve() {
   var logged_count = database.state().finished_count()
   mailbox.serve(Reports, report => {
+    // Corrections and rows go by what's saved, and not by the answer, so a repeat isn't logged
+    // again.
+    old_version = corrected_version(report)
     answer = handle(report)
+    if corrected_version(report) is some((point, version)) and old_version != (point, version) {
+      log_correction(report.id, point, version)
+    }
+
     if answer is :accepted(:resample(point, _)) { log_resample(report.id, point) }
 
-    // This goes by what's saved, and not by the answer, so a repeated report isn't logged again.
     news = database.state().finished_after(logged_count) catch _ { panic("no row is ever removed") }
 
     for row in news {
@@ -73,6 +79,19 @@ fn save(report: Report) -> Outcome {
   }
 
   database.change(rules.no_caller(), (draft, _) => draft.apply(report))
+}
+
+// If the report is a correction, returns its point and the version that's saved there.
+fn corrected_version(report: Report) -> (Int, Int)? {
+  :correct(point, _, _) = report.action else return none
+  (point, try database.state().version(report.id, point))
+}
+
+fn log_correction(id: SurveyId, point: Int, version: Int) {
+  logging.log(:info, "point corrected", fields_of(id), numbers: [
+    ("point", point),
+    ("version", version),
+  ])
 }
 
 fn log_resample(id: SurveyId, point: Int) {

@@ -364,6 +364,13 @@ pub fn State.history(self, id: SurveyId, number: PointNumber) -> List<PointVersi
   })
 }
 
+// Returns none if there's no such survey or point.
+pub fn State.version(self, id: SurveyId, number: PointNumber) -> Int? {
+  found = try @surveys.get(id)
+  point = try found.points.get(number - 1)
+  point.version(@replaced_count(id, number))
+}
+
 fn State.replaced_count(self, id: SurveyId, number: PointNumber) -> Size {
   claim result == @count_replaced(id, number)
 
