@@ -1,5 +1,6 @@
 // These tests run the real main on a simulated network, disk and clock.
 import concurrency_check
+import sim
 import tasks
 import server/scenarios {
   power_loss, set_disk_fault, wait, checkpoint, close, kill, send_sigterm, start, write_bytes,
@@ -828,6 +829,39 @@ test "whatever fails while three crews report at once, each acknowledged report 
   })
 }
 
+test "whatever fails, a correction and its row are saved together or not at all" {
+  with_server(() => {
+    _ = send("ann", "OPEN rose 2027-01-07 1")
+    _ = send("ann", last_sample)
+    correction = "CORRECT rose 2027-01-07 1 1 1500 1240 2780 2250 1117"
+    acknowledged = "RESAMPLE point=1 min_core_mm=1350"
+    reply = simulate(() => send("ann", correction))
+    restart(:power_cut)
+
+    queries = ["STATUS rose 2027-01-07", "HISTORY rose 2027-01-07 1", "FINISHED 0"]
+    first_version = "point=1 version=1 state=valid depth_mm=1500 core_mm=1420 weight_g=2780 tare_g=2250 area_mm2=1117 water_mm=474.5 density_kg_m3=316"
+    first_row = "number=1 course=rose date=2027-01-07 {results}"
+    dropped: List<Text> = ["COMPLETE {results}", "OK count=1\n{first_version}", listed]
+    saved: List<Text> = [
+      "OK unsampled=- resample=1",
+      "OK count=2\n{first_version}\npoint=1 version=2 state=resample",
+      "OK count=2\n{first_row}\nnumber=2 course=rose date=2027-01-07 state=withdrawn replaces=1",
+    ]
+
+    seen = queries.map(query => send("office", query))
+    if reply.starts_with("ERR full ") {
+      expect seen == dropped
+    } else if reply.is_empty() or reply.starts_with("ERR down ") {
+      expect seen == dropped or seen == saved
+    } else {
+      expect reply == acknowledged and seen == saved
+    }
+
+    expect send("ann again", correction) == acknowledged
+    expect queries.map(query => send("office", query)) == saved
+  })
+}
+
 test "the earliest and latest dates are read back after a restart" {
   with_server(() => {
     date = each("0000-01-01", "1969-12-31", "9999-12-31")
@@ -973,6 +1007,22 @@ test "on a full disk, only a report that has something new to save is refused" {
   }))
 }
 
+test "on a full disk, a correction is refused and not logged, unless it's a repeat" {
+  with_server(() => {
+    _ = send("ann", "OPEN rose 2027-01-07 1")
+    _ = send("ann", "LOST rose 2027-01-07 1")
+    correction = "CORRECT rose 2027-01-07 1 1 1500 1420 2780 2250 1117"
+    expect send("ann", correction) == completed
+
+    since = checkpoint()
+    set_disk_fault(:full)
+    expect send("bo", "CORRECT rose 2027-01-07 1 2 LOST").starts_with("ERR full ")
+    expect send("ann", correction) == completed
+    expect send("office", "FINISHED 2") == "OK count=0"
+    expect not since.was_logged("point corrected")
+  })
+}
+
 type Restart = stop | crash | power_cut
 
 fn restart(how: Restart) {
@@ -1006,16 +1056,32 @@ test "one crew's replies are the model's across restarts" {
   }))
 }
 
+test "histories and rows follow the model across restarts" {
+  with_server(() => simulate(only: [], () => {
+    var expected = Model()
+    for how in Restart.all {
+      _ = make_changes(edit expected, 8)
+      restart(how)
+      close("ann")
+    }
+
+    for step in every_query() { expect take_step("ann", step) == expected.handle(step) }
+  }))
+}
+
 fn expect_some_order_fits(crews: Size, steps_each: Size, points: Int) {
   var first = Model()
   opening: Step = :open(visits[0], points)
   expect take_step("lead", opening) == first.handle(opening)
+  expect_crews_fit(first, crews, steps_each, () => random_step())
+}
 
+fn expect_crews_fit(first: Model, crews: Size, steps_each: Size, next_step: fn() -> Step) {
   // With a slow disk, reports arrive while an earlier one is still being saved.
   set_disk_fault(:slow(300ms), optional: true)
   pace = concurrency_check.Timing { gaps: [0s, 0s, 50ms, 400ms] }
   calls = tasks.map_index(crews, crew => List.filled_by(steps_each, _ => {
-    concurrency_check.call(random_step(), pace, step => take_step("crew {crew}", step))
+    concurrency_check.call(next_step(), pace, step => take_step("crew {crew}", step))
   }))
 
   violation = concurrency_check.find_violation(
@@ -1049,5 +1115,36 @@ test "when two crews sample the same point at once, one sample stands and the ot
       .sorted()
     expect replies[0].starts_with("COMPLETE ") and replies[1].starts_with("ERR settled ")
     expect replies[0].starts_with("{send("office", "STATUS rose 2027-01-07")} point_water_mm=")
+  }))
+}
+
+test "corrections and queries that overlap match some order too" {
+  with_server(() => simulate(only: [], () => {
+    var first = Model()
+    for step in [Step.open(visits[0], 2), :lost(visits[0], 1), :lost(visits[0], 2)] {
+      expect take_step("lead", step) == first.handle(step)
+    }
+
+    queries: [Step] = [:points(visits[0]), :history(visits[0], 1), :finished(0)]
+    expect_crews_fit(first, 3, 3, () => {
+      if Sim.below(3) == 0 { queries[Sim.below(3)] } else { first.random_change() }
+    })
+  }))
+}
+
+test "when two crews correct the same version at once, one stands and the other crew is told" {
+  with_server(() => simulate(only: [], () => {
+    _ = send("lead", "OPEN rose 2027-01-07 1")
+    _ = send("lead", "LOST rose 2027-01-07 1")
+    replies = tasks
+      .map([2_780, 2_900], weight => {
+        send("crew {weight}", "CORRECT rose 2027-01-07 1 1 1500 1420 {weight} 2250 1117")
+      })
+      .sorted()
+    expect replies[0].starts_with("COMPLETE ") and replies[1].starts_with("ERR stale ")
+
+    standing = replies[0].trim_prefix("COMPLETE ").cut_text(" point_water_mm=").0
+    expect send("office", "FINISHED 1")
+      == "OK count=1\nnumber=2 course=rose date=2027-01-07 {standing} replaces=1"
   }))
 }
