@@ -1,6 +1,6 @@
 #!/usr/bin/env python3
-"""Runs the built server on real sockets: many crews at once, the largest course, a kill, too many
-connections and a stop.
+"""Runs the built server on real sockets: many crews at once, the largest course, a long history, a
+kill, too many connections and a stop.
 
 The test runner sets PROGRAM and PORT, and starts this in an empty folder.
 """
@@ -15,6 +15,7 @@ PORT = int(os.environ["PORT"])
 DATE = "2027-01-07"
 LARGEST_COURSE = "z" * 64
 CREWS = 50
+LONG_HISTORY = 2000
 FEW_FILES = 128  # The server takes only as many connections as it has files for.
 
 
@@ -45,10 +46,13 @@ class Client:
         self.replies.close()
         self.socket.close()
 
+    def list_rows(self, line):
+        return [self.read() for _ in range(int(self.send(line).removeprefix("OK count=")))]
+
     def pull_all(self):
         rows = []
-        while count := int(self.send(f"FINISHED {len(rows)}").removeprefix("OK count=")):
-            rows += [self.read() for _ in range(count)]
+        while page := self.list_rows(f"FINISHED {len(rows)}"):
+            rows += page
         return rows
 
 
@@ -74,6 +78,44 @@ def finish_small_courses():
     for course in range(150):
         client.send(f"OPEN {course} {DATE} 1")
         assert client.send(f"LOST {course} {DATE} 1").startswith("COMPLETE ")
+
+
+def correct_share(crew):
+    """Halves the weight at this crew's share of the largest course."""
+    client = Client()
+    for point in range(1 + crew, 1001, CREWS):
+        reply = client.send(f"CORRECT {LARGEST_COURSE} {DATE} {point} 1 100000 90000 500000 0 10000")
+        assert reply.startswith("COMPLETE ") and reply.endswith(" point_water_mm=50000.0"), reply
+
+
+def make_long_history():
+    """Gives one point many versions, each with its own number as the tare."""
+    client = Client()
+    for version in range(2, LONG_HISTORY + 1):
+        reply = client.send(f"CORRECT 0 {DATE} 1 {version - 1} 0 0 {version} {version} 1")
+        assert reply.startswith("COMPLETE "), reply
+
+
+def check_corrections(office, old_rows):
+    rows = office.pull_all()
+    assert rows[:151] == old_rows and len(rows) == 151 + 1000 + LONG_HISTORY - 1
+
+    # Each correction to the largest course took 50 mm off its mean, in whatever order they came.
+    for done, row in enumerate(rows[151:1151], 1):
+        assert f" water_mm={100000 - 50 * done}.0 " in row, row
+        assert row.endswith(f" replaces={150 + done if done > 1 else 1}"), row
+
+    assert office.list_rows(f"POINTS {LARGEST_COURSE} {DATE}") == [
+        f"point={point} version=2 state=valid depth_mm=100000 core_mm=90000 weight_g=500000 "
+        "tare_g=0 area_mm2=10000 water_mm=50000.0 density_kg_m3=500"
+        for point in range(1, 1001)
+    ]
+    assert office.list_rows(f"HISTORY 0 {DATE} 1") == ["point=1 version=1 state=lost"] + [
+        f"point=1 version={version} state=valid depth_mm=0 core_mm=0 weight_g={version} "
+        f"tare_g={version} area_mm2=1 water_mm=0.0 density_kg_m3=-"
+        for version in range(2, LONG_HISTORY + 1)
+    ]
+    assert office.send(f"LOST 0 {DATE} 1").startswith("ERR stale ")
 
 
 def fill_with_crews():
@@ -115,15 +157,23 @@ try:
 
     server.kill()
     server.wait()
-    server = start_server(allow_few_files)
-    office = Client()
-    rows = office.pull_all()
+    server = start_server()
+    rows = Client().pull_all()
     assert [row.split()[0] for row in rows] == [f"number={n}" for n in range(1, 152)]
     assert rows[0] == (
         f"number=1 course={LARGEST_COURSE} date={DATE} "
         "depth_mm=100000.0 water_mm=100000.0 density_kg_m3=1000 valid=1000 lost=0"
     ), rows[0]
 
+    with ThreadPoolExecutor(CREWS) as pool:
+        list(pool.map(correct_share, range(CREWS)))
+    make_long_history()
+
+    server.kill()
+    server.wait()
+    server = start_server(allow_few_files)
+    office = Client()
+    check_corrections(office, rows)
     check_busy()
 
     server.terminate()
