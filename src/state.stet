@@ -82,7 +82,12 @@ pub State is saved_state.Stored {
     proved require kept_list
 
     if not tx.skips_proof {
-      proved require if before.lists_each_once() { after.lists_each_once() }
+      proved require if before.list_is_sound() {
+        after.list_is_sound() and after.keeps_rows_of(before)
+      }
+
+      proved require if before.histories_are_whole() { after.histories_are_whole() }
+      proved require after.keeps_versions_of(before)
       proved require after.adds_no_light_sample_to(before)
     }
   }
@@ -100,23 +105,85 @@ fn State.keeps_points(self, before: State, id: SurveyId, earlier: Survey, later:
   true
 }
 
-// **The finished list.** It has each complete survey once and nothing else, and its numbers have no
-// gaps. A new server starts out that way, and the rules above say that every change keeps it so.
-spec fn State.lists_each_once(self) -> Bool {
-  (every number: Size {
+// **The finished list.** A new server starts out this way, and so does data from before
+// corrections. The rules above say that every change keeps it so.
+spec fn State.list_is_sound(self) -> Bool {
+  has_no_gaps = every number: Size {
     (@finished.row(number) is not none) == (1 <= number <= @finished.size())
-  })
-    and (every number: Size {
-      if @finished.row(number) is some(id) { @is_complete(id) }
-    })
-    and (every id: SurveyId {
-      if @is_complete(id) {
-        any number: Size { @finished.row(number) == id }
+      and if @entries.row(number) is not none { @finished.row(number) is not none }
+  }
+
+  lists_every_complete_survey = every id: SurveyId {
+    if @is_complete(id) {
+      any number: Size { @finished.row(number) == id }
+    }
+  }
+
+  // A row that's read from its survey is that survey's only one, and doesn't withdraw it.
+  saves_the_other_rows = every number: Size {
+    if @finished.row(number) is some(id) and @entries.row(number) is none {
+      @is_complete(id) and every other: Size {
+        if @finished.row(other) == id { other == number }
       }
-    })
-    and (every first: Size, second: Size {
-      if @finished.row(first) is some(id) and @finished.row(second) == id { first == second }
-    })
+    }
+  }
+
+  last_rows_are_current = every number: Size {
+    if @finished.row(number) is some(id) and @is_last_row(number, id) {
+      @entry_at(number, id).results == @results_of(id)
+    }
+  }
+
+  has_no_gaps and lists_every_complete_survey and saves_the_other_rows and last_rows_are_current
+}
+
+spec fn State.is_last_row(self, number: Size, id: SurveyId) -> Bool {
+  every other: Size {
+    if @finished.row(other) == id { other <= number }
+  }
+}
+
+// **Rows.** Each one that was listed is for the same survey, and says what it did.
+spec fn State.keeps_rows_of(self, before: State) -> Bool {
+  every number: Size {
+    if before.finished.row(number) is some(id) {
+      @finished.row(number) == id and @entry_at(number, id) == before.entry_at(number, id)
+    }
+  }
+}
+
+// **Histories.** A point's replaced versions are numbered from 1, with no gaps.
+spec fn State.histories_are_whole(self) -> Bool {
+  every id: SurveyId, number: PointNumber, version: Size {
+    (@replaced_points.row((id, number, version)) is not none)
+        == (1 <= version <= @count_replaced(id, number))
+      and if @count_replaced(id, number) > 0 { @point_at(id, number) is not none }
+  }
+}
+
+// Each version that a point had is still there, under the same number.
+spec fn State.keeps_versions_of(self, before: State) -> Bool {
+  every id: SurveyId, number: PointNumber, version: Size {
+    if before.held(id, number, version) is some(point) { @held(id, number, version) == point }
+  }
+}
+
+// What a point holds at this version, if it has one.
+spec fn State.held(self, id: SurveyId, number: PointNumber, version: Size) -> Point? {
+  if version < 1 or version > @version_of(id, number) { return none }
+  if version == @version_of(id, number) { return @point_at(id, number) }
+  @replaced_points.row((id, number, version))
+}
+
+spec fn State.version_of(self, id: SurveyId, number: PointNumber) -> Int {
+  point = @point_at(id, number) else return 0
+  replaced = @count_replaced(id, number)
+  if replaced > 0 or point is :valid(_) | :lost { replaced + 1 } else { 0 }
+}
+
+spec fn State.point_at(self, id: SurveyId, number: PointNumber) -> Point? {
+  saved = try @surveys.row(id)
+  saved.points.get(number - 1)
 }
 
 // **Light samples.** No point in snow of 300 mm or more becomes valid at under 20 kg/m3. This is a
@@ -147,7 +214,7 @@ pub type Outcome =
   | resample(point: PointNumber, shortest_core: reading.Millimetres)
 
 // Sending a report twice does no harm, so a crew whose reply was lost can send it again.
-pub fn State.apply(edit self, report: Report) -> Outcome {
+pub inline fn State.apply(edit self, report: Report) -> Outcome {
   spec earlier = (old @surveys).row(report.id)
 
   claim succeeds == (old self).accepts(report)
@@ -170,26 +237,43 @@ pub fn State.apply(edit self, report: Report) -> Outcome {
   }
 
   // A refused report changes nothing.
-  claim if fails {
-    @surveys.row(report.id) == earlier and identical(@finished, old @finished)
-  }
+  claim if fails { @surveys.row(report.id) == earlier }
 
   // A report that leaves its survey as it was writes nothing, so it needs no room on the disk.
   claim if @surveys.row(report.id) == earlier { identical(self, old self) }
 
-  // A change that the office has to hear of gets the next number, and no other touches the list.
-  claim if @owes_row(old self, report.id) {
-    @finished.size() == (old @finished).size() + 1
-      and @finished.row(@finished.size()) == report.id
-      and @finished.differs_only_at(old @finished, @finished.size())
-  } else {
-    identical(@finished, old @finished)
+  claim if (old self).list_is_sound() { @tells_office(old self, report.id) }
+  claim if (old self).list_is_sound() { @list_is_sound() and @keeps_rows_of(old self) } by {
+    list_stays_sound(old self, self, report.id)
   }
 
-  claim if (old self).lists_each_once() { @lists_each_once() }
+  claim @archives_changes(old self)
+  claim @keeps_versions_of(old self) by { versions_are_kept(old self, self) }
+  claim if (old self).histories_are_whole() { @histories_are_whole() } by {
+    histories_stay_whole(old self, self)
+  }
+
+  // No crew undoes another's work unseen.
+  claim every number: PointNumber {
+    if (old self).point_at(report.id, number) is some(point)
+        and point.is_settled()
+        and @point_at(report.id, number) != point {
+      report.action is :correct(_, version, _)
+        and version is some(named)
+        and named == (old self).version_of(report.id, number)
+    }
+  }
 
   before = @surveys.get(report.id)
   outcome = @act_on(report)
+  prove if (old self).list_is_sound() {
+    every number: Size {
+      if number > @finished.size() {
+        @finished.row(number) is none and @entries.row(number) is none
+      }
+    }
+  }
+
   if before is some(was)
       and @surveys.get(report.id) is some(now)
       and (was.is_complete() or now.is_complete())
@@ -201,6 +285,12 @@ pub fn State.apply(edit self, report: Report) -> Outcome {
 }
 
 fn State.add_row(edit self, id: SurveyId, old_results: Summary?, results: Summary?) {
+  claim if (old @entries).row(@finished.size()) is none {
+    @adds_row(old self, id, old_results, results)
+  }
+
+  claim identical(@surveys, old @surveys) and identical(@replaced_points, old @replaced_points)
+
   number = @finished.size() + 1
   if @last_row(id) is some(previous) {
     // The survey's first row can no longer be read from it.
@@ -216,6 +306,8 @@ fn State.add_row(edit self, id: SurveyId, old_results: Summary?, results: Summar
 
 fn State.act_on(edit self, report: Report) -> Outcome {
   claim @surveys.differs_only_at(old @surveys, report.id)
+  claim identical(@finished, old @finished) and identical(@entries, old @entries)
+  claim @archives_changes(old self)
 
   match report.action {
     :open(count) => :noted(@open(report.id, count))
@@ -242,6 +334,12 @@ fn State.act_on(edit self, report: Report) -> Outcome {
 
 // Saves a survey in which only this point may have changed, and keeps the version that it replaces.
 fn State.save_point(edit self, id: SurveyId, number: PointNumber, later: Survey) {
+  proved require @surveys.row(id) is some(saved)
+    and later.points.get(number - 1) is some(point)
+    and point is not :unsampled
+    and later.is_changed_only_at(saved, number, point)
+  claim succeeds and @archives_changes(old self)
+
   earlier = @surveys.get(id) else panic("the survey was just read")
   if earlier == later { return }  // The store saves any row that's put, even if it's as it was.
 
@@ -265,6 +363,69 @@ fn State.open(edit self, id: SurveyId, count: PointCount) -> Progress {
   found = @surveys.get(id) else panic("the survey was just inserted")
   if found.points.size != count { fail Rejection.conflict }
   found.progress()
+}
+
+// A change that the office has to hear of adds a row, and no other touches the list.
+spec fn State.tells_office(self, before: State, id: SurveyId) -> Bool {
+  if @owes_row(before, id) {
+    @adds_row(before, id, before.results_of(id), @results_of(id))
+  } else {
+    identical(@finished, before.finished) and identical(@entries, before.entries)
+  }
+}
+
+// The new row has the next number. If the survey was already listed, it has `results` and names the
+// row that was its last, which goes on saying what it did.
+spec fn State.adds_row(
+  self,
+  before: State,
+  id: SurveyId,
+  old_results: Summary?,
+  results: Summary?,
+) -> Bool {
+  added = before.finished.size() + 1
+  previous = @entries.row(@finished.size())?.replaces
+  names_last_row = match previous {
+    some(number) => before.finished.row(number) == id and before.is_last_row(number, id)
+    none => every number: Size { before.finished.row(number) != id }
+  }
+
+  @finished.size() == added and names_last_row and every number: Size {
+    was = before.entries.row(number)
+    @finished.row(number) == (if number == added { some(id) } else { before.finished.row(number) })
+      and @entries.row(number)
+        == if previous is not none and number == added {
+          some(Entry { results, replaces: previous })
+        } else if previous == number and was is none {
+          some(Entry { results: old_results, replaces: none })
+        } else {
+          was
+        }
+  }
+}
+
+// A point that changes puts its version, if it has one, at the end of its history. No other history
+// changes, and no point is removed or goes back to unsampled.
+spec fn State.archives_changes(self, before: State) -> Bool {
+  every id: SurveyId, number: PointNumber {
+    was = before.point_at(id, number)
+    latest = before.version_of(id, number)
+    is_changed = was is not none and @point_at(id, number) != was
+    is_replaced = is_changed and latest > 0
+    (if is_changed {
+      @point_at(id, number) is some(:needs_resample | :valid(_) | :lost)
+    })
+      and @count_replaced(id, number)
+        == before.count_replaced(id, number) + (if is_replaced { 1 } else { 0 })
+      and every version: Size {
+        @replaced_points.row((id, number, version))
+          == if is_replaced and version == latest {
+            was
+          } else {
+            before.replaced_points.row((id, number, version))
+          }
+      }
+  }
 }
 
 spec fn State.accepts(self, report: Report) -> Bool {
@@ -336,10 +497,21 @@ pub fn State.progress(self, id: SurveyId) -> Progress {
 }
 
 // What a point held at one of its versions.
-pub data PointVersion { number: PointNumber, version: Int, point: Point }
+pub data PointVersion { number: PointNumber, version: Size, point: Point }
 
 // Returns each point's current version, in order.
 pub fn State.points(self, id: SurveyId) -> List<PointVersion> {
+  claim succeeds == (@surveys.row(id) is not none)
+  claim if succeeds {
+    @surveys.row(id) is some(saved)
+      and result.size == saved.points.size
+      and every index, row in result {
+        row.number == index + 1
+          and row.point == saved.points[index]
+          and row.version == @version_of(id, row.number)
+      }
+  }
+
   found = @surveys.get(id) else fail Rejection.missing
   List.filled_by(found.points.size, index => {
     point = found.points[index]
@@ -353,6 +525,15 @@ pub fn State.points(self, id: SurveyId) -> List<PointVersion> {
 
 // Returns a point's versions, from 1.
 pub fn State.history(self, id: SurveyId, number: PointNumber) -> List<PointVersion> {
+  claim succeeds == (@point_at(id, number) is not none)
+  claim if succeeds {
+    result.size == @version_of(id, number) and every index, row in result {
+      row.number == number
+        and row.version == index + 1
+        and @held(id, number, row.version) == row.point
+    }
+  }
+
   found = @surveys.get(id) else fail Rejection.missing
   current = found.point(number)
   var points = @replaced_versions(id, number)
@@ -372,7 +553,7 @@ pub fn State.version(self, id: SurveyId, number: PointNumber) -> Int? {
 }
 
 fn State.replaced_count(self, id: SurveyId, number: PointNumber) -> Size {
-  claim result == @count_replaced(id, number)
+  claim result == @count_replaced(id, number) and result <= 1 << 50
 
   @replaced_points.count_under((id, number))
 }
@@ -382,7 +563,11 @@ spec fn State.count_replaced(self, id: SurveyId, number: PointNumber) -> Int {
 }
 
 fn State.replaced_versions(self, id: SurveyId, number: PointNumber) -> List<Point> {
+  claim result.size == @count_replaced(id, number)
+  claim every index, point in result { @replaced_points.row((id, number, index + 1)) == point }
+
   List.filled_by(@replaced_count(id, number), index => {
+    prove if @histories_are_whole() { @replaced_points.row((id, number, index + 1)) is not none }
     @replaced_points.get((id, number, index + 1)) else panic("a point's history has no gaps")
   })
 }
@@ -401,7 +586,7 @@ pub fn State.finished_after(self, cursor: Size) -> List<Finished> {
     every index, row in result {
       row.number == cursor + 1 + index
         and @finished.row(row.number) == row.id
-        and row.entry == @entry(row.number, row.id)
+        and row.entry == @entry_at(row.number, row.id)
     }
   }
 
@@ -418,10 +603,20 @@ fn State.finished_at(self, number: Size) -> Finished {
 
 // What the row with this number says, given the survey that it's for.
 fn State.entry(self, number: Size, id: SurveyId) -> Entry {
-  @entries.get(number) else Entry { results: @results(id), replaces: none }
+  claim result == @entry_at(number, id)
+
+  @entries.get(number) else Entry { results: @surveys.get(id)?.results(), replaces: none }
 }
 
-fn State.results(self, id: SurveyId) -> Summary? { @surveys.get(id)?.results() }
+spec fn State.entry_at(self, number: Size, id: SurveyId) -> Entry {
+  @entries.row(number) else Entry { results: @results_of(id), replaces: none }
+}
+
+spec fn State.results_of(self, id: SurveyId) -> Summary? {
+  saved = try @surveys.row(id)
+  if not (saved.results() returns _) { return none }
+  saved.results()
+}
 
 // Returns none if the survey has never finished.
 fn State.last_row(self, id: SurveyId) -> Size? {

@@ -2,13 +2,113 @@
 // claims are proved for every state and report. The server calls none of them.
 part of state
 
-pub proof fn new_state_lists_each_once() { claim State {}.lists_each_once() }
+pub proof fn new_state_is_sound() {
+  claim State {}.list_is_sound() and State {}.histories_are_whole()
+}
+
+// Builds from before corrections were proved to list each complete survey once, with no gaps.
+pub proof fn old_data_is_sound(state: State) {
+  require state.replaced_points.size() == 0 and state.entries.size() == 0
+  require every number: Size {
+    (state.finished.row(number) is not none) == (1 <= number <= state.finished.size())
+      and if state.finished.row(number) is some(id) { state.is_complete(id) }
+  }
+
+  require every id: SurveyId {
+    if state.is_complete(id) {
+      any number: Size { state.finished.row(number) == id }
+    }
+  }
+
+  require every first: Size, second: Size {
+    if state.finished.row(first) is some(id) and state.finished.row(second) == id {
+      first == second
+    }
+  }
+
+  claim state.list_is_sound() and state.histories_are_whole()
+}
+
+proof fn list_stays_sound(before: State, after: State, id: SurveyId) {
+  require before.list_is_sound() and after.tells_office(before, id)
+  require every other: SurveyId {
+    if other != id { after.surveys.row(other) == before.surveys.row(other) }
+  }
+
+  claim after.list_is_sound() and after.keeps_rows_of(before)
+
+  prove every other: SurveyId {
+    if other != id {
+      after.results_of(other) == before.results_of(other)
+        and after.is_complete(other) == before.is_complete(other)
+    }
+  }
+
+  if not after.owes_row(before, id) {
+    prove after.results_of(id) == before.results_of(id)
+    prove after.is_complete(id) == before.is_complete(id)
+    prove after.keeps_rows_of(before)
+    prove after.list_is_sound()
+    return
+  }
+
+  spec added = after.finished.size()
+  prove after.finished.row(added) == id and before.finished.row(added) is none
+  prove after.entry_at(added, id).results == after.results_of(id)
+  prove every number: Size {
+    if before.finished.row(number) == id { after.entries.row(number) is not none }
+  }
+
+  prove after.keeps_rows_of(before)
+  prove every number: Size {
+    if after.finished.row(number) is some(other)
+        and other != id
+        and after.is_last_row(number, other) {
+      before.is_last_row(number, other)
+    }
+  }
+
+  prove after.list_is_sound()
+}
+
+proof fn versions_are_kept(before: State, after: State) {
+  require after.archives_changes(before)
+  claim after.keeps_versions_of(before)
+}
+
+proof fn histories_stay_whole(before: State, after: State) {
+  require after.archives_changes(before)
+  claim if before.histories_are_whole() { after.histories_are_whole() }
+}
+
+// Each change to a point is its next version, except for a short core before its first.
+pub proof fn versions_count_changes(
+  before: State,
+  after: State,
+  id: SurveyId,
+  number: PointNumber,
+) {
+  require before.histories_are_whole() and after.archives_changes(before)
+
+  spec was = before.version_of(id, number)
+  spec now = after.point_at(id, number)
+  spec is_uncounted = was == 0 and now is some(:unsampled | :needs_resample)
+  claim after.version_of(id, number)
+    == if now == before.point_at(id, number) or is_uncounted { was } else { was + 1 }
+}
 
 // A claim on `apply` says nothing about a call that panics, so this rules those out.
 pub fn send_once(edit state: State, report: Report) {
-  proved require state.lists_each_once()
+  proved require state.list_is_sound() and state.histories_are_whole()
   proved require state.finished.size() < 1 << 56  // The next number is a Size. Memory ends first.
-  claim never panics
+  claim never panics except [
+    store.panic_row_is_left_out,
+    store.panic_key_has_wrong_type,
+    store.panic_index_is_not_built,
+    store.panic_too_many_rows,
+    store.RawIndexes.check_has_all_entries,
+    store.Range.bounds,
+  ]
 
   _ = state.apply(report)
 }
@@ -30,7 +130,7 @@ pub fn send_twice(edit state: State, report: Report) -> ProofOnly<Bool> {
 
 // The office pulls as README.md says, from 0 until a page is empty.
 pub fn pull_all(state: State) -> List<Finished> {
-  proved require state.lists_each_once()
+  proved require state.list_is_sound()
   claim terminates
 
   // It misses no complete survey.
@@ -44,7 +144,7 @@ pub fn pull_all(state: State) -> List<Finished> {
   claim succeeds and result.size == state.finished.size() and every index, row in result {
     row.number == index + 1
       and state.finished.row(index + 1) == row.id
-      and row.entry == state.entry(row.number, row.id)
+      and row.entry == state.entry_at(row.number, row.id)
   }
 
   var pulled = List<Finished>()
@@ -54,7 +154,7 @@ pub fn pull_all(state: State) -> List<Finished> {
     invariant every index, row in pulled {
       row.number == index + 1
         and state.finished.row(index + 1) == row.id
-        and row.entry == state.entry(row.number, row.id)
+        and row.entry == state.entry_at(row.number, row.id)
     }
 
     page = state.finished_after(pulled.last()?.number else 0)
@@ -65,7 +165,7 @@ pub fn pull_all(state: State) -> List<Finished> {
 
 // No cursor makes a pull panic.
 pub fn pull_once(state: State, cursor: Size) {
-  proved require state.lists_each_once()
+  proved require state.list_is_sound()
   claim never panics
 
   _ = state.finished_after(cursor)

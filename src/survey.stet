@@ -220,10 +220,12 @@ pub spec fn Survey.records(self, before: Survey, number: Int, sent: Correction) 
 }
 
 spec fn Verdict.answers(self, sent: Correction) -> Bool {
-  @point().records(sent)
-    and if self is :resample(shortest_core) {
-      sent is :sample(measured) and shortest_core == measured.shortest_valid_core()
-    }
+  :sample(measured) = sent else return self is :lost
+  if measured.is_short() {
+    self is :resample(shortest_core) and shortest_core == measured.shortest_valid_core()
+  } else {
+    self is :valid(used) and used.measured == measured
+  }
 }
 
 pub spec fn Survey.is_changed_only_at(self, before: Survey, number: Int, point: Point) -> Bool {
