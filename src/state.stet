@@ -524,7 +524,7 @@ pub fn State.points(self, id: SurveyId) -> List<PointVersion> {
 }
 
 // Returns a point's versions, from 1.
-pub fn State.history(self, id: SurveyId, number: PointNumber) -> List<PointVersion> {
+pub inline fn State.history(self, id: SurveyId, number: PointNumber) -> List<PointVersion> {
   claim succeeds == (@point_at(id, number) is not none)
   claim if succeeds {
     result.size == @version_of(id, number) and every index, row in result {

@@ -128,6 +128,68 @@ pub fn send_twice(edit state: State, report: Report) -> ProofOnly<Bool> {
   )
 }
 
+// **Late repeats.** An acknowledged report has been taken, it stays taken whatever other reports
+// come, and sending it then changes nothing. The next three functions say those in turn.
+spec fn State.has_taken(self, report: Report) -> Bool {
+  match report.action {
+    :open(_) => @point_at(report.id, 1) is not none
+    :sample(number, measured) if measured.is_short() =>
+      @point_at(report.id, number) is some(:needs_resample | :valid(_) | :lost)
+    :sample(number, measured) => @has_held(report.id, number, :sample(measured))
+    :mark_lost(number) => @has_held(report.id, number, :lost)
+    :correct(number, version, correction) => {
+      named = version else return false
+      current = @point_at(report.id, number) else return false
+      latest = @version_of(report.id, number)
+      1 <= named <= latest and (named < latest or current.records(correction))
+    }
+  }
+}
+
+spec fn State.has_held(self, id: SurveyId, number: PointNumber, sent: Correction) -> Bool {
+  any version: Size {
+    @held(id, number, version) is some(point) and point.records(sent)
+  }
+}
+
+pub fn send_first(edit state: State, report: Report) {
+  claim if succeeds { state.has_taken(report) }
+
+  _ = state.apply(report)
+  if report.action is :sample(number, _) | :mark_lost(number) {
+    // This is the version that holds what was sent.
+    version = state.replaced_count(report.id, number) + 1
+    prove if state.version_of(report.id, number) > 0 {
+      state.held(report.id, number, version) == state.point_at(report.id, number)
+    }
+  }
+}
+
+pub fn send_another(edit state: State, report: Report, other: Report) {
+  proved require state.has_taken(report)
+  claim state.has_taken(report)
+
+  _ = state.apply(other)
+}
+
+pub fn send_late(edit state: State, report: Report) {
+  proved require state.has_taken(report)
+  claim identical(state, old state)
+
+  if report.action is :sample(number, _) | :mark_lost(number) {
+    replaced = state.replaced_versions(report.id, number)
+    prove every version: Size {
+      if state.held(report.id, number, version) is some(point) {
+        state.point_at(report.id, number) == point or replaced.get(version - 1) == point
+      }
+    }
+  }
+
+  spec earlier = state.surveys.row(report.id)
+  _ = state.apply(report)
+  prove state.surveys.row(report.id) == earlier
+}
+
 // The office pulls as README.md says, from 0 until a page is empty.
 pub fn pull_all(state: State) -> List<Finished> {
   proved require state.list_is_sound()
@@ -169,4 +231,12 @@ pub fn pull_once(state: State, cursor: Size) {
   claim never panics
 
   _ = state.finished_after(cursor)
+}
+
+// Nor does reading any point's history.
+pub fn read_history(state: State, id: SurveyId, number: PointNumber) {
+  proved require state.histories_are_whole()
+  claim never panics except [store.Range.bounds]
+
+  _ = state.history(id, number)
 }
