@@ -213,7 +213,8 @@ pub type Outcome =
   | sampled(water: reading.Tenths, progress: Progress)
   | resample(point: PointNumber, shortest_core: reading.Millimetres)
 
-// Sending a report twice does no harm, so a crew whose reply was lost can send it again.
+// Sending a report twice does no harm, so a crew whose reply was lost can send it again. It's
+// inline, like `history`, so that state_proofs.stet can show that it doesn't panic.
 pub inline fn State.apply(edit self, report: Report) -> Outcome {
   spec earlier = (old @surveys).row(report.id)
 

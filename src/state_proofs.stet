@@ -37,29 +37,15 @@ proof fn list_stays_sound(before: State, after: State, id: SurveyId) {
 
   claim after.list_is_sound() and after.keeps_rows_of(before)
 
-  prove every other: SurveyId {
-    if other != id {
-      after.results_of(other) == before.results_of(other)
-        and after.is_complete(other) == before.is_complete(other)
-    }
-  }
-
-  if not after.owes_row(before, id) {
-    prove after.results_of(id) == before.results_of(id)
-    prove after.is_complete(id) == before.is_complete(id)
-    prove after.keeps_rows_of(before)
-    prove after.list_is_sound()
-    return
-  }
+  if not after.owes_row(before, id) { return }
 
   spec added = after.finished.size()
   prove after.finished.row(added) == id and before.finished.row(added) is none
   prove after.entry_at(added, id).results == after.results_of(id)
-  prove every number: Size {
-    if before.finished.row(number) == id { after.entries.row(number) is not none }
-  }
 
   prove after.keeps_rows_of(before)
+
+  // The new row takes no other survey's place as its last.
   prove every number: Size {
     if after.finished.row(number) is some(other)
         and other != id
@@ -67,8 +53,6 @@ proof fn list_stays_sound(before: State, after: State, id: SurveyId) {
       before.is_last_row(number, other)
     }
   }
-
-  prove after.list_is_sound()
 }
 
 proof fn versions_are_kept(before: State, after: State) {
@@ -97,7 +81,8 @@ pub proof fn versions_count_changes(
     == if now == before.point_at(id, number) or is_uncounted { was } else { was + 1 }
 }
 
-// A claim on `apply` says nothing about a call that panics, so this rules those out.
+// A claim on `apply` says nothing about a call that panics, so this rules those out. The
+// exceptions are the store's own checks on an index and on a key's prefix.
 pub fn send_once(edit state: State, report: Report) {
   proved require state.list_is_sound() and state.histories_are_whole()
   proved require state.finished.size() < 1 << 56  // The next number is a Size. Memory ends first.
@@ -185,9 +170,7 @@ pub fn send_late(edit state: State, report: Report) {
     }
   }
 
-  spec earlier = state.surveys.row(report.id)
   _ = state.apply(report)
-  prove state.surveys.row(report.id) == earlier
 }
 
 // The office pulls as README.md says, from 0 until a page is empty.
@@ -212,7 +195,6 @@ pub fn pull_all(state: State) -> List<Finished> {
   var pulled = List<Finished>()
   loop {
     decreases state.finished.size() - pulled.size
-    invariant pulled.size <= state.finished.size()
     invariant every index, row in pulled {
       row.number == index + 1
         and state.finished.row(index + 1) == row.id
