@@ -95,6 +95,15 @@ pub State is saved_state.Stored {
 
 // Whether each point that had a version is as it was, or else has that version in its history.
 fn State.keeps_points(self, before: State, id: SurveyId, earlier: Survey, later: Survey) -> Bool {
+  claim result
+    == (later.points.size == earlier.points.size and every index, point in earlier.points {
+      replaced = before.count_replaced(id, index + 1)
+      if later.points[index] != point and (replaced > 0 or point is :valid(_) | :lost) {
+        Size.of(replaced + 1) is some(version)
+          and @replaced_points.row((id, index + 1, version)) == point
+      }
+    })
+
   if later.points.size != earlier.points.size { return false }
   for index, point in earlier.points {
     if later.points[index] == point { continue }
