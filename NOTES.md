@@ -18,8 +18,8 @@ None.
    open again. A correction and its row are saved together, before the reply.
 7. No new sample of snow 300 mm deep or more is averaged if it's under 20 kg/m3.
 8. Only a point's current version is averaged.
-9. Only `CORRECT` replaces a valid sample or a mark of lost, or goes back to an earlier one, and only
-   if it names the current version. So crews can't undo each other's work unseen.
+9. Only `CORRECT` replaces a valid sample or a mark of lost, or goes back to an earlier one, and
+   only if it names the current version. So crews can't undo each other's work unseen.
 
 ## Other rules
 - A core of exactly 90% is valid.
@@ -43,8 +43,8 @@ None.
 - A reopened point that once was lost can be marked lost again only by `CORRECT`, since a `LOST`
   there may be a late repeat. The same goes for a resample with the very numbers of an old version.
 - A short core makes a version only by `CORRECT`, and only at a valid or lost point.
-- A version that isn't a number at all gets `ERR version` too, and like any other wrong version, only
-  after the other arguments, the survey and the point have passed their checks.
+- A version that isn't a number at all gets `ERR version` too, and like any other wrong version,
+  only after the other arguments, the survey and the point have passed their checks.
 - A survey's number of points can't change. If the first `OPEN` gave too few, the course finishes
   early and the office gets it.
 - A repeated report gets the survey's progress as it is now, which may differ from its first reply.

@@ -2,18 +2,20 @@
 
 Hydrology crews report snow tube samples to this server over TCP, one line each. It converts each
 sample to water equivalent, asks at once for a resample if a core is under 90% of the snow's depth,
-and returns the course's averages when it's complete. The district office pulls finished courses.
+and returns the course's averages when it's complete. Crews can read points back and correct them,
+even in a finished survey. The district office pulls finished courses, and each later change to one.
 
     stet build
     tmp/main --listen 127.0.0.1:7000 --data data
 
-It saves its data in that folder, and logs resample requests and completed courses to standard
-error. A crash may leave a line out of the log, so `FINISHED` is the record. There's no sign-in, so
-listen only on the district's own network. NOTES.md has the rules, and one open question.
+It saves its data in that folder, and logs resample requests, corrections and the office's new rows
+to standard error. A crash may leave a line out of the log, so `FINISHED` and `HISTORY` are the
+record. There's no sign-in, so listen only on the district's own network. NOTES.md has the rules.
 
 If the folder is missing, the server starts with no data, so after the first run set `DATA_THERE=1`
 to have it refuse instead. After a restore from a backup, have the office pull again from 0, or it
-may miss courses without warning.
+may miss courses without warning. Data from before corrections opens as it is, but once a point has
+been corrected, a build from before then refuses to start on it.
 
 ## A session
 Connect with `nc 127.0.0.1 7000`, and type what follows each `>`.
@@ -31,6 +33,15 @@ Connect with `nc 127.0.0.1 7000`, and type what follows each `>`.
     > FINISHED 0
     OK count=1
     number=1 course=mt-rose date=2027-01-07 depth_mm=1550.0 water_mm=496.9 density_kg_m3=321 valid=2 lost=1
+    > CORRECT mt-rose 2027-01-07 3 1 1400 1330 2750 2250 1117
+    COMPLETE depth_mm=1500.0 water_mm=480.4 density_kg_m3=320 valid=3 lost=0 point_water_mm=447.6
+    > HISTORY mt-rose 2027-01-07 3
+    OK count=2
+    point=3 version=1 state=lost
+    point=3 version=2 state=valid depth_mm=1400 core_mm=1330 weight_g=2750 tare_g=2250 area_mm2=1117 water_mm=447.6 density_kg_m3=320
+    > FINISHED 1
+    OK count=1
+    number=2 course=mt-rose date=2027-01-07 depth_mm=1500.0 water_mm=480.4 density_kg_m3=320 valid=3 lost=0 replaces=1
 
 ## The protocol
 A *survey* is one course on one date, and any number of crews may report to it.
@@ -40,8 +51,12 @@ A *survey* is one course on one date, and any number of crews may report to it.
 | `OPEN course date points` | Starts a survey, or joins one that has the same number of points |
 | `SAMPLE course date point depth core weight tare area` | Reports a point. `weight` is the tube with its core, `tare` is the empty tube, and `area` is its cutter's |
 | `LOST course date point` | Gives up on a point that has no valid sample |
+| `CORRECT course date point version depth core weight tare area` | Replaces that version of a point with a sample |
+| `CORRECT course date point version LOST` | Replaces it with a mark of lost |
 | `STATUS course date` | Says what a survey still needs, or its results |
-| `FINISHED number` | Lists up to 100 surveys that finished after that one. Begin with 0, and then send the last number that you got, until the count is 0 |
+| `POINTS course date` | Lists each point's current version |
+| `HISTORY course date point` | Lists a point's versions, from 1 |
+| `FINISHED number` | Lists up to 100 of the office's rows after that one. Begin with 0, and then send the last number that you got, until the count is 0 |
 
 A course's name is up to 64 of `a-z`, `0-9` and `-`, and it has up to 1,000 points, numbered from 1.
 Lengths are whole millimetres (up to 100,000), weights are whole grams (up to 1,000,000), and an
@@ -50,6 +65,7 @@ area is whole square millimetres (up to 100,000, and a Federal sampler's is 1117
 | Reply | What it means |
 |-|-|
 | `OK …` | The survey is open, and these points still need a sample or a resample |
+| `OK count=N` | The list that was asked for is on the next N lines |
 | `RESAMPLE …` | The core was short and won't be used. `min_core_mm` is the shortest that would do at that depth |
 | `COMPLETE …` | These are the survey's results. A dash is a figure that doesn't exist, as when every point is lost |
 | `ERR name advice` | The request was refused. src/rejection.stet lists the names |
@@ -66,6 +82,28 @@ the connection after `ERR unknown` (which a blank line gets too), `ERR long` (a 
 bytes), `ERR busy` (too many connections), 30 minutes of silence, or a line that takes over a minute
 to arrive.
 
+## Corrections
+A point is at version 0 until its first valid sample or mark of lost, which is version 1, and each
+later change adds one. Its state is `unsampled`, `resample`, `lost` or `valid`. Only a valid row has
+numbers, and its density is its rounded water over its depth, or a dash at depth 0.
+
+Read the version from `POINTS`, and give it to `CORRECT`. The first of these applies:
+1. If the version isn't from 1 to the point's current one, the reply is `ERR version`.
+2. If the point already holds what's sent, or the core is short and the point is waiting for a
+   resample, nothing changes, and the reply is as in 4.
+3. If the version isn't the current one, the reply is `ERR stale`. Read the point back first.
+4. Numbers get a first sample's checks. What passes, or `LOST`, becomes the next version, and gets
+   the reply that `SAMPLE` or `LOST` would. So a short core gets `RESAMPLE`, and the survey is open
+   until that point is settled again.
+
+A `SAMPLE` or `LOST` that matches a replaced version gets `ERR stale`, unless the point holds that
+again. Only `CORRECT` goes back to an earlier value.
+
+The office gets a row when a survey first finishes, and another whenever a new version leaves it
+complete or reopens it. A row that reopens it has `state=withdrawn` in place of results. Each later
+row ends with `replaces=N`, the number of that survey's previous row. **File only a survey's last
+row.** No row changes once it's listed.
+
 ## What's proved
 **Samples and results**
 - No survey holds a core that's under 90% of its depth.
@@ -75,44 +113,58 @@ to arrive.
   two lists have just the points in those states, once each and in order.
 - A point's water equivalent is its grams over its cutter's area, to the nearest tenth of a
   millimetre, with halves rounded up.
-- A course's depth and water equivalent are the means of its valid points, and its density is their
-  total water over their total depth, each with halves rounded up.
+- A point's density is its rounded water over its depth, with halves rounded up.
+- A course's depth and water equivalent are the means of the points whose current versions are
+  valid, and its density is their total water over their total depth, each with halves rounded up.
 - A course never has more water than snow, and its water equivalent is between its driest and its
   wettest valid point's.
 
 **Reports**
-- A report changes only the survey with its course and date, and a sample or a mark of lost changes
-  only its own point. A report that's refused changes nothing.
+- A report changes only the survey with its course and date, and a sample, a mark of lost or a
+  correction changes only its own point. A report that's refused changes nothing.
 - `OPEN` is accepted unless the survey has a different number of points. A point that's unsampled or
   waiting for a resample accepts a mark of lost, and any short core. It accepts any other sample,
   unless the core is longer than the depth, the weight is under the tare, there's more water than
-  snow, or it's 300 mm deep or more and under 20 kg/m3. A valid point accepts the very same numbers
-  again, however light, and no others. Saving a report can still fail, as when the disk is full.
-- An accepted sample is answered with a resample request exactly when its core is short. The request
-  has that point, and the shortest core that would do. A valid sample is answered with its own water
-  equivalent, and its survey's progress.
-- An accepted report that's sent again straight away changes nothing, and gets the same answer.
+  snow, or it's 300 mm deep or more and under 20 kg/m3. But it refuses a valid sample or a mark of
+  lost that it has held before. By `SAMPLE`, a valid point accepts the very same numbers again,
+  however light, and no others. Saving a report can still fail, as when the disk is full.
+- `CORRECT` is accepted in just cases 2 and 4 above, and the point then holds what was sent.
+- An accepted sample, even by `CORRECT`, is answered with a resample request exactly when its core
+  is short. The request has that point, and the shortest core that would do. A valid sample is
+  answered with its own water equivalent, and its survey's progress.
+- An accepted report that's sent again changes nothing, whatever other reports came in between. If
+  none did, it gets the same answer.
 - A report that leaves its survey as it was has nothing to save.
 - Only src/owner.stet changes the store, and it acknowledges a report only after a save succeeds.
 
+**Versions**
+- A valid or lost point changes only by a `CORRECT` that names its current version.
+- Each change to a point adds one to its version, except for a short core at version 0.
+- No change alters or removes any version of any point. That's also checked on every change, and
+  nothing is saved if it's broken.
+- `POINTS` has each point's current version, and `HISTORY` has all of one point's, in order.
+
 **The office**
-- No change alters or removes a valid or lost point, or a finished survey's number. A survey gets
-  the next number as it completes, and at no other time. These are also checked on every change,
-  and nothing is saved if one is broken.
-- A finished survey never changes. The finished list has each one once, and nothing else.
-- A page has the next 100 on that list, or all that are left, each with its own results. So pulling
-  from 0 until a page is empty gets every finished survey exactly once.
+- A survey gets one row, with the next number, for each change that leaves it complete or reopens
+  it, and at no other time. That's also checked on every change.
+- A row never changes once it's listed. A survey's later rows each name its previous one.
+- Every complete survey is listed. A listed survey's last row has the results that `STATUS` gives,
+  or withdraws the survey if it's open again.
+- A page has the next 100 rows, or all that are left. So pulling from 0 until a page is empty gets
+  every row exactly once.
 
 **Where the proofs stop.** They start from a request that has been parsed, and end at an answer that
 has yet to be put into words. They assume that Stet's store keeps rows as it says. What they say of
-the whole finished list is for data that this server wrote from empty, and isn't checked at startup.
+the whole list, and of how versions are numbered, is for data that this server or an earlier build
+wrote from empty, and isn't checked at startup.
 
 ## What's only tested
 - Reading a line, carrying the request to the store and its answer back to the right crew, the words
   and digits of replies, which `ERR` a refusal gets, and the log. A plain model checks the replies
   to random requests, on several courses, dates and tubes, and across restarts.
 - That concurrent crews' replies match some one-at-a-time order.
-- That acknowledged reports survive a crash, a power failure or a bad disk, and that a report can be
-  sent again after one, or while the disk is full.
-- That saved data with a light sample in it opens, and keeps its results.
+- That acknowledged reports survive a crash, a power failure or a bad disk, that a correction and
+  its row are saved together, and that a report can be sent again after one, or while the disk is
+  full.
+- That an earlier build's files open, even with a light sample in them, and keep their rows.
 - The limits on a line's length, on silence, on slow lines and on the number of connections.
