@@ -1,7 +1,17 @@
 # Notes
 
 ## Open questions
-None.
+The ticket for `RECOUNT` clashes with rules 5 and 9 on the first two of these, and the rules were kept.
+1. Should a dropped point come back unsampled, even if a crew had reported it? The ticket says that
+   added points are unsampled. But two recounts would then wipe a valid sample or a mark of lost
+   without `CORRECT`, and a late repeat of a short core would count as new. So it comes back as it
+   was. A point that nobody reported is added unsampled.
+2. Should a crew be able to make the same recount twice? After 12 to 2 and then 2 to 12, the ticket
+   would accept 12 to 2 again, but that line may be a late repeat. So it gets `ERR conflict`, and a
+   crew that means it goes by way of another number, as in 12 to 13 and then 13 to 2.
+3. Should a recount be able to drop a valid sample, or a point that's waiting for a resample? It can,
+   since the ticket makes no exception, even if another crew has only just reported that point. The
+   sample stops counting, but `HISTORY` has it, and a recount that adds the point brings it back.
 
 ## Rules that must always hold
 1. A core shorter than 90% of its snow depth is never averaged, and the crew is told at once to
@@ -15,11 +25,14 @@ None.
    changes nothing, however late it comes.
 6. The office gets every row of `FINISHED` exactly once, and a row never changes once it's listed. A
    listed survey's last row has the results that `STATUS` gives, or says withdrawn if the survey is
-   open again. A correction and its row are saved together, before the reply.
+   open again. A correction or a recount is saved together with its row, before the reply.
 7. No new sample of snow 300 mm deep or more is averaged if it's under 20 kg/m3.
 8. Only a point's current version is averaged.
 9. Only `CORRECT` replaces a valid sample or a mark of lost, or goes back to an earlier one, and
    only if it names the current version. So crews can't undo each other's work unseen.
+10. A recount never changes a point that the survey has both before and after it.
+11. `STATUS`, `POINTS` and the office's last row always go by the same number of points, even after
+    a crash.
 
 ## Other rules
 - A core of exactly 90% is valid.
@@ -45,8 +58,10 @@ None.
 - A short core makes a version only by `CORRECT`, and only at a valid or lost point.
 - A version that isn't a number at all gets `ERR version` too, and like any other wrong version,
   only after the other arguments, the survey and the point have passed their checks.
-- A survey's number of points can't change. If the first `OPEN` gave too few, the course finishes
-  early and the office gets it.
+- Only `RECOUNT` changes a survey's number of points. A dropped point isn't averaged, isn't counted
+  as lost, and doesn't keep the survey open.
+- `HISTORY` still lists a dropped point's versions (rule 5). If it has none, the reply is `ERR point`.
+- A `RECOUNT` with two equal numbers doesn't count as the survey's latest recount.
 - A repeated report gets the survey's progress as it is now, which may differ from its first reply.
 - A survey's date is whatever the crew sends, and isn't compared with the clock.
 - Surveys are never removed. When memory or the disk is full, a report that needs room gets
@@ -59,5 +74,5 @@ None.
 - The protocol doesn't detect a restore from a backup, after which numbers are given out again.
   Whoever restores one has the office pull from 0.
 - Every `RESAMPLE` reply is logged, even to a repeat. A correction is logged only if it makes a
-  version, and a row only when it's added.
+  version, a recount only if it changes the number, and a row only when it's added.
 - A crash may leave a line out of the log, even if the report is sent again. `FINISHED` is the record.
