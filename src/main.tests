@@ -676,6 +676,179 @@ test "each correction that makes a version is logged once, and so is each new ro
   })
 }
 
+// ## Recounts
+
+const rose_results = "depth_mm=1550.0 water_mm=496.9 density_kg_m3=321 valid=2 lost=0"
+
+const too_many_points = """
+  > OPEN R 12
+  OK unsampled=1,2,3,4,5,6,7,8,9,10,11,12 resample=-
+  > SAMPLE R 1 1500 1420 2780 2250 1117
+  OK unsampled=2,3,4,5,6,7,8,9,10,11,12 resample=- point_water_mm=474.5
+  > SAMPLE R 2 1600 1510 2830 2250 1117
+  OK unsampled=3,4,5,6,7,8,9,10,11,12 resample=- point_water_mm=519.2
+  > RECOUNT R 12 2
+  COMPLETE {rose_results}
+  > FINISHED 0
+  OK count=1
+  number=1 course=rose date=2027-01-07 {rose_results}
+  """
+
+const idle_recounts = """
+  > RECOUNT R 2 2
+  COMPLETE {rose_results}
+  > RECOUNT R 12 3
+  ERR conflict
+  > RECOUNT R 2 0
+  ERR points
+  > RECOUNT R 1001 2
+  ERR points
+  > RECOUNT R 3
+  ERR arguments
+  > RECOUNT peak 2027-01-07 2 3
+  ERR missing
+  > OPEN R 12
+  ERR conflict
+  > OPEN R 2
+  COMPLETE {rose_results}
+  > LOST R 3
+  ERR point
+  > FINISHED 1
+  OK count=0
+  """
+
+const too_few_points = """
+  > OPEN A 1
+  OK unsampled=1 resample=-
+  > SAMPLE A 1 1500 1420 2780 2250 1117
+  COMPLETE depth_mm=1500.0 water_mm=474.5 density_kg_m3=316 valid=1 lost=0 point_water_mm=474.5
+  > RECOUNT A 1 3
+  OK unsampled=2,3 resample=-
+  > FINISHED 1
+  OK count=2
+  number=2 course=alta date=2027-01-07 depth_mm=1500.0 water_mm=474.5 density_kg_m3=316 valid=1 lost=0
+  number=3 course=alta date=2027-01-07 state=withdrawn replaces=2
+  """
+
+const recount_while_open = """
+  > SAMPLE A 2 1600 1300 2700 2250 1117
+  RESAMPLE point=2 min_core_mm=1440
+  > RECOUNT A 3 4
+  OK unsampled=3,4 resample=2
+  > FINISHED 3
+  OK count=0
+  """
+
+const recounted_before_a_crash = """
+  > POINTS A
+  OK count=4
+  point=1 version=1 state=valid depth_mm=1500 core_mm=1420 weight_g=2780 tare_g=2250 area_mm2=1117 water_mm=474.5 density_kg_m3=316
+  point=2 version=0 state=resample
+  point=3 version=0 state=unsampled
+  point=4 version=0 state=unsampled
+  > SAMPLE A 2 1600 1510 2830 2250 1117
+  OK unsampled=3,4 resample=- point_water_mm=519.2
+  > LOST A 3
+  OK unsampled=4 resample=-
+  > SAMPLE A 4 1400 1330 2750 2250 1117
+  COMPLETE depth_mm=1500.0 water_mm=480.4 density_kg_m3=320 valid=3 lost=1 point_water_mm=447.6
+  > FINISHED 3
+  OK count=1
+  number=4 course=alta date=2027-01-07 depth_mm=1500.0 water_mm=480.4 density_kg_m3=320 valid=3 lost=1 replaces=3
+  """
+
+test "a mistyped number of points is put right, and the office hears if that changes its results" {
+  with_server(() => {
+    for session in [too_many_points, idle_recounts, too_few_points, recount_while_open] {
+      expect_session(session)
+    }
+
+    restart(:crash)
+    close("ann")
+    expect_session(recounted_before_a_crash)
+  })
+}
+
+test "a survey that was finished by marking its extra points lost can be rid of them" {
+  with_server(() => {
+    _ = send("ann", "OPEN rose 2027-01-07 3")
+    _ = send("ann", last_sample)
+    for point in [2, 3] { _ = send("ann", "LOST rose 2027-01-07 {point}") }
+    expect_session("""
+      > RECOUNT R 3 1
+      COMPLETE {results}
+      > FINISHED 0
+      OK count=2
+      number=1 course=rose date=2027-01-07 depth_mm=1500.0 water_mm=474.5 density_kg_m3=316 valid=1 lost=2
+      number=2 course=rose date=2027-01-07 {results} replaces=1
+      """)
+  })
+}
+
+const dropping_reported_points = """
+  > OPEN R 5
+  OK unsampled=1,2,3,4,5 resample=-
+  > LOST R 2
+  OK unsampled=1,3,4,5 resample=-
+  > CORRECT R 2 1 1600 1510 2830 2250 1117
+  OK unsampled=1,3,4,5 resample=- point_water_mm=519.2
+  > LOST R 3
+  OK unsampled=1,4,5 resample=-
+  > SAMPLE R 4 1600 1300 2700 2250 1117
+  RESAMPLE point=4 min_core_mm=1440
+  > RECOUNT R 5 1
+  OK unsampled=1 resample=-
+  """
+
+test "a dropped point isn't listed or averaged, and takes no report" {
+  with_server(() => {
+    expect_session(dropping_reported_points)
+    expect_session("""
+      > POINTS R
+      OK count=1
+      point=1 version=0 state=unsampled
+      > SAMPLE R 2 1600 1510 2830 2250 1117
+      ERR point
+      > CORRECT R 2 2 LOST
+      ERR point
+      > LOST R 3
+      ERR point
+      > SAMPLE R 4 1600 1300 2700 2250 1117
+      ERR point
+      > {last_sample}
+      {completed}
+      """)
+  })
+}
+
+test "a dropped point comes back as it was, so two recounts can't undo a crew's work" {
+  with_server(() => {
+    expect_session(dropping_reported_points)
+    restart(:power_cut)
+    close("ann")
+    expect_session("""
+      > RECOUNT R 1 2
+      OK unsampled=1 resample=-
+      > RECOUNT R 2 6
+      OK unsampled=1,5,6 resample=4
+      > POINTS R
+      OK count=6
+      point=1 version=0 state=unsampled
+      point=2 version=2 state=valid depth_mm=1600 core_mm=1510 weight_g=2830 tare_g=2250 area_mm2=1117 water_mm=519.2 density_kg_m3=325
+      point=3 version=1 state=lost
+      point=4 version=0 state=resample
+      point=5 version=0 state=unsampled
+      point=6 version=0 state=unsampled
+      > SAMPLE R 2 1600 1510 2840 2250 1117
+      ERR settled
+      > LOST R 2
+      ERR stale
+      > CORRECT R 2 2 LOST
+      OK unsampled=1,5,6 resample=4
+      """)
+  })
+}
+
 // ## Failures
 
 const last_sample = "SAMPLE rose 2027-01-07 1 1500 1420 2780 2250 1117"

@@ -22,6 +22,7 @@ pub type Action =
   | sample(PointNumber, Measurements)
   | mark_lost(PointNumber)
   | correct(point: PointNumber, version: Int?, correction: Correction)
+  | recount(from: PointCount, to: PointCount)
 
 pub fn parse(line: [u8]) -> Request fails Rejection {
   text = line.utf8() else fail Rejection.unknown
@@ -44,12 +45,16 @@ pub fn parse(line: [u8]) -> Request fails Rejection {
       (id, number) = (parse_id(course, date), parse_point(point))
       :report(Report { id, action: :correct(number, version.parse_digits(10), :lost) })
     }
+    ["RECOUNT", course, date, from, to] => {
+      id = parse_id(course, date)
+      :report(Report { id, action: :recount(parse_count(from), parse_count(to)) })
+    }
     ["STATUS", course, date] => :status(parse_id(course, date))
     ["POINTS", course, date] => :points(parse_id(course, date))
     ["HISTORY", course, date, point] => :history(parse_id(course, date), parse_point(point))
     ["FINISHED", after] => :finished(parse_cursor(after))
-    ["OPEN" | "SAMPLE" | "LOST" | "CORRECT" | "STATUS" | "POINTS" | "HISTORY" | "FINISHED", ..] =>
-      fail Rejection.arguments
+    ["OPEN" | "SAMPLE" | "LOST" | "CORRECT" | "RECOUNT", ..] => fail Rejection.arguments
+    ["STATUS" | "POINTS" | "HISTORY" | "FINISHED", ..] => fail Rejection.arguments
     else => fail Rejection.unknown
   }
 }

@@ -64,6 +64,24 @@ test "POINTS and HISTORY say which argument is wrong" {
   }
 }
 
+test "RECOUNT says which argument is wrong" {
+  for (rest, expected) in [
+    ("rose 2027-01-07 1 1000", "accepted"),
+    ("rose 2027-01-07 1000 1", "accepted"),
+    ("rose 2027-01-07 3", "arguments"),
+    ("rose 2027-01-07 3 4 5", "arguments"),
+    ("Rose 2027-01-07 0 0", "course"),
+    ("rose 2027-02-29 0 0", "date"),
+    ("rose 2027-01-07 0 2", "points"),
+    ("rose 2027-01-07 1001 2", "points"),
+    ("rose 2027-01-07 2 0", "points"),
+    ("rose 2027-01-07 2 1001", "points"),
+    ("rose 2027-01-07 2 x", "points"),
+  ] {
+    expect rejection_of("RECOUNT {rest}") == expected
+  }
+}
+
 test "CORRECT says which argument is wrong, but leaves its version for later" {
   for (rest, expected) in [
     ("1 1 1500 1420 2780 2250 1117", "accepted"),

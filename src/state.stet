@@ -93,22 +93,27 @@ pub State is saved_state.Stored {
   }
 }
 
-// Whether each point that had a version is as it was, or else has that version in its history.
+// Whether each point that had a version is as it was, or else has that version in its history. That
+// goes for a dropped point too, and a recount has to leave them all as they were.
 fn State.keeps_points(self, before: State, id: SurveyId, earlier: Survey, later: Survey) -> Bool {
-  claim result
-    == (later.points.size == earlier.points.size and every index, point in earlier.points {
-      replaced = before.count_replaced(id, index + 1)
-      if later.points[index] != point and (replaced > 0 or point is :valid(_) | :lost) {
-        Size.of(replaced + 1) is some(version)
-          and @replaced_points.row((id, index + 1, version)) == point
-      }
-    })
+  claim result == every number: PointNumber {
+    point = earlier.kept_point(number)
+    replaced = before.count_replaced(id, number)
+    if number <= earlier.points.size + earlier.dropped.size and later.kept_point(number) != point {
+      later.points.size == earlier.points.size
+        and if replaced > 0 or point is :valid(_) | :lost {
+          Size.of(replaced + 1) is some(version)
+            and @replaced_points.row((id, number, version)) == point
+        }
+    }
+  }
 
-  if later.points.size != earlier.points.size { return false }
-  for index, point in earlier.points {
-    if later.points[index] == point { continue }
-    version = point.version(before.replaced_count(id, index + 1))
-    if version > 0 and @replaced_points.get((id, index + 1, version)) != point { return false }
+  for number in 1..=earlier.points.size + earlier.dropped.size {
+    point = earlier.kept_point(number)
+    if later.kept_point(number) == point { continue }
+    if later.points.size != earlier.points.size { return false }
+    version = point.version(before.replaced_count(id, number))
+    if version > 0 and @replaced_points.get((id, number, version)) != point { return false }
   }
 
   true
@@ -166,7 +171,9 @@ spec fn State.histories_are_whole(self) -> Bool {
   every id: SurveyId, number: PointNumber, version: Size {
     (@replaced_points.row((id, number, version)) is not none)
         == (1 <= version <= @count_replaced(id, number))
-      and if @count_replaced(id, number) > 0 { @point_at(id, number) is not none }
+      and if @count_replaced(id, number) > 0 {
+        @point_at(id, number) is some(:needs_resample | :valid(_) | :lost)
+      }
   }
 }
 
@@ -190,21 +197,18 @@ spec fn State.version_of(self, id: SurveyId, number: PointNumber) -> Int {
   if replaced > 0 or point is :valid(_) | :lost { replaced + 1 } else { 0 }
 }
 
+// This has dropped points too, so the rules on versions cover them.
 spec fn State.point_at(self, id: SurveyId, number: PointNumber) -> Point? {
   saved = try @surveys.row(id)
-  saved.points.get(number - 1)
+  saved.kept_point(number)
 }
 
 // **Light samples.** No point in snow of 300 mm or more becomes valid at under 20 kg/m3. This is a
 // rule for changes and not a claim on Survey, since saved data may hold such a sample.
 spec fn State.adds_no_light_sample_to(self, before: State) -> Bool {
-  every id: SurveyId {
-    if @surveys.row(id) is some(later) {
-      every index, point in later.points {
-        if point is :valid(kept) and not kept.measured.are_dense_enough() {
-          before.surveys.row(id) is some(earlier) and earlier.points.get(index) == some(point)
-        }
-      }
+  every id: SurveyId, number: PointNumber {
+    if @point_at(id, number) is some(:valid(kept)) and not kept.measured.are_dense_enough() {
+      before.point_at(id, number) == @point_at(id, number)
     }
   }
 }
@@ -241,8 +245,8 @@ pub inline fn State.apply(edit self, report: Report) -> Outcome {
     }
   }
 
-  // Only a correction changes results that the office may have filed.
-  claim if (old self).is_complete(report.id) and report.action is not :correct(..) {
+  // Only a correction or a recount changes results that the office may have filed.
+  claim if (old self).is_complete(report.id) and report.action is not :correct(..) | :recount(..) {
     @surveys.row(report.id) == earlier
   }
 
@@ -339,6 +343,7 @@ fn State.act_on(edit self, report: Report) -> Outcome {
       @save_point(report.id, number, found)
       outcome_of(verdict, number, found)
     }
+    :recount(from, to) => :noted(@recount(report.id, from, to))
   }
 }
 
@@ -372,6 +377,17 @@ fn State.open(edit self, id: SurveyId, count: PointCount) -> Progress {
   if not @surveys.has(id) { @surveys.insert(id, Survey(count)) }
   found = @surveys.get(id) else panic("the survey was just inserted")
   if found.points.size != count { fail Rejection.conflict }
+  found.progress()
+}
+
+fn State.recount(edit self, id: SurveyId, from: PointCount, to: PointCount) -> Progress {
+  var found = @surveys.get(id) else fail Rejection.missing
+  if found.points.size != from { fail Rejection.conflict }
+  if to != from {
+    found.recount(to)
+    @surveys.put(id, found)
+  }
+
   found.progress()
 }
 
@@ -447,6 +463,7 @@ spec fn State.accepts(self, report: Report) -> Bool {
     :mark_lost(number) => found.allows_lost(number, @replaced_versions(report.id, number))
     :correct(number, version, correction) =>
       found.allows_correction(number, version, correction, @count_replaced(report.id, number))
+    :recount(from, _) => found.points.size == from
   }
 }
 
@@ -456,12 +473,14 @@ spec fn is_recorded(action: Action, earlier: Survey?, later: Survey) -> Bool {
     else return action is :open(count)
       and later.points.size == count
       and later.points.all(point => point is :unsampled)
+      and later.dropped.is_empty()
 
   match action {
     :open(_) => later == found
     :sample(number, measured) => later.records(found, number, :sample(measured))
     :mark_lost(number) => later.is_changed_only_at(found, number, :lost)
     :correct(number, _, correction) => later.records(found, number, correction)
+    :recount(_, to) => later.is_recount_of(found, to)
   }
 }
 
@@ -535,7 +554,7 @@ pub fn State.points(self, id: SurveyId) -> List<PointVersion> {
 
 // Returns a point's versions, from 1.
 pub inline fn State.history(self, id: SurveyId, number: PointNumber) -> List<PointVersion> {
-  claim succeeds == (@point_at(id, number) is not none)
+  claim succeeds == (@surveys.row(id) is some(saved) and number <= saved.points.size)
   claim if succeeds {
     result.size == @version_of(id, number) and every index, row in result {
       row.number == number

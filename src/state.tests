@@ -59,6 +59,10 @@ fn is_allowed(make_edit: fn(edit State) fails Rejection) -> Bool {
     tell(edit before, line)
   }
 
+  allows(before, make_edit)
+}
+
+fn allows(before: State, make_edit: fn(edit State) fails Rejection) -> Bool {
   var after = copy before, tx = saved_state.fake_tx("", Moment.epoch())
   make_edit(edit after)
   saved_state.run_rules(before, after, edit tx)
@@ -80,10 +84,20 @@ test "the store refuses to forget or rewrite a point's history" {
   expect not is_allowed(state => state.replaced_points.put((id_of("rose"), 1, 1), :needs_resample))
 }
 
-test "the store refuses to change a survey's number of points" {
+test "the store refuses a recount that changes a point" {
   var longer = Survey(3)
   longer.mark_lost(1, [])
+  expect is_allowed(state => state.surveys.put(id_of("rose"), longer))
+
+  longer.mark_lost(2, [])
   expect not is_allowed(state => state.surveys.put(id_of("rose"), longer))
+}
+
+test "the store refuses a recount that forgets the point that it drops" {
+  var before = State {}
+  for line in ["OPEN rose 2027-01-07 2", "LOST rose 2027-01-07 2"] { tell(edit before, line) }
+  expect allows(before, state => tell(edit state, "RECOUNT rose 2027-01-07 2 1"))
+  expect not allows(before, state => state.surveys.put(id_of("rose"), Survey(1)))
 }
 
 test "the store refuses to list a survey too soon, twice or not at all" {

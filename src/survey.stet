@@ -47,9 +47,19 @@ fn Point.holds(self, correction: Correction) -> Bool {
   }
 }
 
-pub type Survey { pub readonly points: List<Point> } where 1 <= points.size <= max_points
+pub type Survey {
+  pub readonly points: List<Point>,
+
+  // The points that recounts have dropped, numbered on from the others. They count for nothing, and
+  // are kept so that no report is lost.
+  pub readonly dropped: List<Point> = [],
+} where 1 <= points.size and points.size + dropped.size <= max_points
   // **Short cores.** No survey holds a core that's under 90% of its depth, so none can be averaged.
   claim every point in @points {
+    if point is :valid(kept) { 100 * kept.measured.core >= 90 * kept.measured.depth }
+  }
+
+  claim every point in @dropped {
     if point is :valid(kept) { 100 * kept.measured.core >= 90 * kept.measured.depth }
   }
 
@@ -57,12 +67,33 @@ pub Survey is store.Row, Equal
 
 pub fn Survey.new(count: PointCount) -> Survey {
   claim result.points.size == count and result.points.all(point => point is :unsampled)
+  claim result.dropped.is_empty()
 
   Survey { points: List.filled(count, Point.unsampled) }
 }
 
 pub fn Survey.point(self, number: PointNumber) -> Point fails Rejection {
   @points.get(number - 1) else fail Rejection.point
+}
+
+// What a point holds, even if it has been dropped. One that the survey has never had is unsampled.
+pub fn Survey.kept_point(self, number: PointNumber) -> Point {
+  @points.get(number - 1) else @dropped.get(number - 1 - @points.size) else :unsampled
+}
+
+// A dropped point comes back as it was, since only a correction may replace what a crew reported.
+pub fn Survey.recount(edit self, count: PointCount) {
+  claim @is_recount_of(old self, count)
+
+  var points = @points + @dropped
+  points.grow_to(count, :unsampled)
+  dropped = points.split_off(count)
+  self = Survey { points, dropped }
+}
+
+pub spec fn Survey.is_recount_of(self, before: Survey, count: Int) -> Bool {
+  @points.size == count
+    and every number: PointNumber { @kept_point(number) == before.kept_point(number) }
 }
 
 pub type Verdict = valid(Reading) | resample(shortest_core: Millimetres) | lost
@@ -153,7 +184,7 @@ fn Survey.set(edit self, number: PointNumber, point: Point, replaced: [Point]) f
   @replace(number, point)
 }
 
-// This is the only code that writes a point.
+// This is the only code that changes a point.
 fn Survey.replace(edit self, number: PointNumber, point: Point) fails Rejection {
   proved require number <= @points.size
   proved require if point is :valid(kept) { not kept.measured.is_short() }
@@ -229,9 +260,11 @@ spec fn Verdict.answers(self, sent: Correction) -> Bool {
 }
 
 pub spec fn Survey.is_changed_only_at(self, before: Survey, number: Int, point: Point) -> Bool {
-  @points.size == before.points.size and every index, now in @points {
-    now == if index == number - 1 { point } else { before.points[index] }
-  }
+  @points.size == before.points.size
+    and @dropped == before.dropped
+    and every index, now in @points {
+      now == if index == number - 1 { point } else { before.points[index] }
+    }
 }
 
 // A survey's results, or else what it still needs. Points are numbered from 1.
