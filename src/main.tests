@@ -695,6 +695,8 @@ const too_many_points = """
   """
 
 const idle_recounts = """
+  > RECOUNT R 12 2
+  COMPLETE {rose_results}
   > RECOUNT R 2 2
   COMPLETE {rose_results}
   > RECOUNT R 12 3
@@ -740,6 +742,8 @@ const recount_while_open = """
   """
 
 const recounted_before_a_crash = """
+  > RECOUNT A 3 4
+  OK unsampled=3,4 resample=2
   > POINTS A
   OK count=4
   point=1 version=1 state=valid depth_mm=1500 core_mm=1420 weight_g=2780 tare_g=2250 area_mm2=1117 water_mm=474.5 density_kg_m3=316
@@ -845,6 +849,63 @@ test "a dropped point comes back as it was, so two recounts can't undo a crew's 
       ERR stale
       > CORRECT R 2 2 LOST
       OK unsampled=1,5,6 resample=4
+      """)
+  })
+}
+
+test "only a survey's latest recount can be repeated, and it gets the progress as it is now" {
+  with_server(() => expect_session("""
+    > OPEN R 4
+    OK unsampled=1,2,3,4 resample=-
+    > OPEN A 2
+    OK unsampled=1,2 resample=-
+    > RECOUNT R 4 2
+    OK unsampled=1,2 resample=-
+    > RECOUNT A 4 2
+    ERR conflict
+    > RECOUNT R 2 3
+    OK unsampled=1,2,3 resample=-
+    > RECOUNT R 3 2
+    OK unsampled=1,2 resample=-
+    > RECOUNT R 4 2
+    ERR conflict
+    > RECOUNT R 3 3
+    ERR conflict
+    > RECOUNT R 2 2
+    OK unsampled=1,2 resample=-
+    > RECOUNT A 2 1
+    OK unsampled=1 resample=-
+    > LOST R 1
+    OK unsampled=2 resample=-
+    > RECOUNT R 3 2
+    OK unsampled=2 resample=-
+    """))
+}
+
+test "a late recount changes nothing, even if the survey has its old number again" {
+  with_server(() => {
+    expect_session("""
+      > OPEN R 3
+      OK unsampled=1,2,3 resample=-
+      > RECOUNT R 3 2
+      OK unsampled=1,2 resample=-
+      > RECOUNT R 2 3
+      OK unsampled=1,2,3 resample=-
+      """)
+
+    restart(:power_cut)
+    close("ann")
+    expect send("ann", "RECOUNT rose 2027-01-07 3 2")
+      == "ERR conflict that survey has a different number of points, or has had that recount"
+
+    // A crew that means it goes by way of another number.
+    expect_session("""
+      > STATUS R
+      OK unsampled=1,2,3 resample=-
+      > RECOUNT R 3 4
+      OK unsampled=1,2,3,4 resample=-
+      > RECOUNT R 4 2
+      OK unsampled=1,2 resample=-
       """)
   })
 }

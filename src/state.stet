@@ -19,6 +19,10 @@ pub type State {
   // from the survey, which is written whole, so that a long history doesn't slow its reports.
   replaced_points: store.Table<(SurveyId, PointNumber, Size), Point> = store.Table(),
 
+  // Each recount that has changed a number, by survey, old number and new number. A survey's are
+  // numbered from 1. They're all kept, since any of them may be sent again, however late.
+  recounts: store.Table<(SurveyId, PointCount, PointCount), Size> = store.Table(),
+
   // Which survey each of the office's rows is for, numbered from 1 in the order that they were
   // added. The office pulls by that number, so it can't miss a survey that's reported late with an
   // earlier date.
@@ -382,12 +386,17 @@ fn State.open(edit self, id: SurveyId, count: PointCount) -> Progress {
 
 fn State.recount(edit self, id: SurveyId, from: PointCount, to: PointCount) -> Progress {
   var found = @surveys.get(id) else fail Rejection.missing
-  if found.points.size != from { fail Rejection.conflict }
-  if to != from {
-    found.recount(to)
-    @surveys.put(id, found)
-  }
+  latest = @recounts.count_under(id)
+  earlier = @recounts.get((id, from, to))
+  if found.points.size == to and (from == to or earlier == latest) { return found.progress() }
 
+  // The survey may be back at `from`, and a late repeat mustn't undo the recounts that took it
+  // there.
+  if found.points.size != from or earlier is not none { fail Rejection.conflict }
+
+  found.recount(to)
+  @surveys.put(id, found)
+  @recounts.insert((id, from, to), latest + 1)
   found.progress()
 }
 
@@ -463,7 +472,11 @@ spec fn State.accepts(self, report: Report) -> Bool {
     :mark_lost(number) => found.allows_lost(number, @replaced_versions(report.id, number))
     :correct(number, version, correction) =>
       found.allows_correction(number, version, correction, @count_replaced(report.id, number))
-    :recount(from, _) => found.points.size == from
+    :recount(from, to) => match @recounts.row((report.id, from, to)) {
+      some(number) =>
+        found.points.size == to and (from == to or number == @recounts.count_in(:under(report.id)))
+      none => found.points.size == from
+    }
   }
 }
 

@@ -128,7 +128,7 @@ spec fn State.has_taken(self, report: Report) -> Bool {
       latest = @version_of(report.id, number)
       1 <= named <= latest and (named < latest or current.records(correction))
     }
-    :recount(from, to) => from == to and @surveys.row(report.id) is not none
+    :recount(from, to) => from == to or @recounts.row((report.id, from, to)) is not none
   }
 }
 
