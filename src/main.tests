@@ -825,6 +825,27 @@ test "a dropped point isn't listed or averaged, and takes no report" {
   })
 }
 
+test "a dropped point's versions stay in its history" {
+  with_server(() => {
+    expect_session(dropping_reported_points)
+    expect_session("""
+      > HISTORY R 2
+      OK count=2
+      point=2 version=1 state=lost
+      point=2 version=2 state=valid depth_mm=1600 core_mm=1510 weight_g=2830 tare_g=2250 area_mm2=1117 water_mm=519.2 density_kg_m3=325
+      > HISTORY R 3
+      OK count=1
+      point=3 version=1 state=lost
+      > HISTORY R 4
+      ERR point
+      > HISTORY R 5
+      ERR point
+      > HISTORY R 6
+      ERR point
+      """)
+  })
+}
+
 test "a dropped point comes back as it was, so two recounts can't undo a crew's work" {
   with_server(() => {
     expect_session(dropping_reported_points)

@@ -565,9 +565,11 @@ pub fn State.points(self, id: SurveyId) -> List<PointVersion> {
   })
 }
 
-// Returns a point's versions, from 1.
+// Returns a point's versions, from 1. A dropped point keeps any that it had.
 pub inline fn State.history(self, id: SurveyId, number: PointNumber) -> List<PointVersion> {
-  claim succeeds == (@surveys.row(id) is some(saved) and number <= saved.points.size)
+  claim succeeds
+    == (@surveys.row(id) is some(saved)
+      and (number <= saved.points.size or @version_of(id, number) > 0))
   claim if succeeds {
     result.size == @version_of(id, number) and every index, row in result {
       row.number == number
@@ -577,9 +579,10 @@ pub inline fn State.history(self, id: SurveyId, number: PointNumber) -> List<Poi
   }
 
   found = @surveys.get(id) else fail Rejection.missing
-  current = found.point(number)
+  current = found.kept_point(number)
   var points = @replaced_versions(id, number)
   if current.version(points.size) > 0 { points.push(current) }
+  if points.is_empty() and number > found.points.size { fail Rejection.point }
   List.filled_by(points.size, index => PointVersion {
     number,
     version: index + 1,
