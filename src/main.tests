@@ -931,6 +931,26 @@ test "a late recount changes nothing, even if the survey has its old number agai
   })
 }
 
+test "each recount that changes the number is logged once, before its row" {
+  with_server(() => {
+    _ = send("ann", "OPEN rose 2027-01-07 3")
+    _ = send("ann", last_sample)
+    since = checkpoint()
+    for numbers in ["3 3", "4 2", "3 2", "3 2", "2 1", "2 1", "1 3", "3 2"] {
+      _ = send("ann", "RECOUNT rose 2027-01-07 {numbers}")
+    }
+
+    rose = `course="rose" date="2027-01-07"`
+    expect since.log_lines() == [
+      "info: survey recounted {rose} old=3 new=2",
+      "info: survey recounted {rose} old=2 new=1",
+      "info: course complete {rose} results=\"{results}\" number=1",
+      "info: survey recounted {rose} old=1 new=3",
+      "info: course withdrawn {rose} number=2 replaces=1",
+    ]
+  })
+}
+
 // ## Failures
 
 const last_sample = "SAMPLE rose 2027-01-07 1 1500 1420 2780 2250 1117"

@@ -20,12 +20,17 @@ pub shared port Reports = mailbox.Mailbox<Report, Answer>
 pub fn serve() {
   var logged_count = database.state().finished_count()
   mailbox.serve(Reports, report => {
-    // Corrections and rows go by what's saved, and not by the answer, so a repeat isn't logged
-    // again.
+    // Corrections, recounts and rows go by what's saved, and not by the answer, so a repeat isn't
+    // logged again.
     old_version = corrected_version(report)
+    old_count = recounted_size(report)
     answer = handle(report)
     if corrected_version(report) is some((point, version)) and old_version != (point, version) {
       log_correction(report.id, point, version)
+    }
+
+    if old_count is some(from) and recounted_size(report) is some(to) and to != from {
+      log_recount(report.id, from, to)
     }
 
     if answer is :accepted(:resample(point, _)) { log_resample(report.id, point) }
@@ -87,11 +92,20 @@ fn corrected_version(report: Report) -> (Int, Int)? {
   (point, try database.state().version(report.id, point))
 }
 
+// If the report is a recount, returns the number of points that's saved for its survey.
+fn recounted_size(report: Report) -> Int? {
+  if report.action is :recount(..) { database.state().point_count(report.id) } else { none }
+}
+
 fn log_correction(id: SurveyId, point: Int, version: Int) {
   logging.log(:info, "point corrected", fields_of(id), numbers: [
     ("point", point),
     ("version", version),
   ])
+}
+
+fn log_recount(id: SurveyId, from: Int, to: Int) {
+  logging.log(:info, "survey recounted", fields_of(id), numbers: [("old", from), ("new", to)])
 }
 
 fn log_resample(id: SurveyId, point: Int) {

@@ -590,6 +590,8 @@ pub inline fn State.history(self, id: SurveyId, number: PointNumber) -> List<Poi
   })
 }
 
+pub fn State.point_count(self, id: SurveyId) -> Int? { @surveys.get(id)?.points.size }
+
 // Returns none if there's no such survey or point.
 pub fn State.version(self, id: SurveyId, number: PointNumber) -> Int? {
   found = try @surveys.get(id)
