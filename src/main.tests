@@ -1153,9 +1153,11 @@ test "the earliest and latest dates are read back after a restart" {
 // which finished that survey, and at the first of alta's two points.
 const old_data = embed "../test/old-data/"
 
-fn with_old_data(scenario: fn()) {
+fn with_old_data(scenario: fn()) { with_files(old_data, scenario) }
+
+fn with_files(files: [(Str, [u8])], scenario: fn()) {
   scenarios.run(main, autostart: false, settings: ["--listen", "127.0.0.1:8090"], () => {
-    for (name, contents) in old_data { scenarios.write_file("data/{name}", contents) }
+    for (name, contents) in files { scenarios.write_file("data/{name}", contents) }
     start([])
     scenario()
   })
@@ -1209,6 +1211,43 @@ test "a light sample in old data can be corrected, but not brought back" {
       number=2 course=rose date=2027-01-07 depth_mm=1550.0 water_mm=496.9 density_kg_m3=321 valid=2 lost=0 replaces=1
       > SAMPLE R 2 1600 1510 2250 2250 1117
       ERR stale
+      """)
+  })
+}
+
+test "a light sample in old data is still valid after it's dropped and comes back" {
+  with_old_data(() => expect_session("""
+    > RECOUNT R 2 1
+    COMPLETE {results}
+    > RECOUNT R 1 2
+    COMPLETE {old_results}
+    > FINISHED 0
+    OK count=3
+    number=1 course=rose date=2027-01-07 {old_results}
+    number=2 course=rose date=2027-01-07 {results} replaces=1
+    number=3 course=rose date=2027-01-07 {old_results} replaces=2
+    """))
+}
+
+// The last build without RECOUNT wrote these. Rose finished with its point 2 lost, and that point
+// was then corrected.
+const corrected_data = embed "../test/corrected-data/"
+
+test "a survey that an earlier build corrected can be recounted, and keeps its rows and history" {
+  with_files(corrected_data, () => {
+    expect_session("> RECOUNT R 2 1\nCOMPLETE {results}")
+    restart(:power_cut)
+    close("ann")
+    expect_session("""
+      > FINISHED 0
+      OK count=3
+      number=1 course=rose date=2027-01-07 depth_mm=1500.0 water_mm=474.5 density_kg_m3=316 valid=1 lost=1
+      number=2 course=rose date=2027-01-07 {rose_results} replaces=1
+      number=3 course=rose date=2027-01-07 {results} replaces=2
+      > HISTORY R 2
+      OK count=2
+      point=2 version=1 state=lost
+      point=2 version=2 state=valid depth_mm=1600 core_mm=1510 weight_g=2830 tare_g=2250 area_mm2=1117 water_mm=519.2 density_kg_m3=325
       """)
   })
 }
