@@ -1269,14 +1269,10 @@ test "one crew's replies are the model's" {
 
 // Opens each survey with two points and changes them at random. Returns the steps that were
 // acknowledged.
-fn make_changes(edit expected: Model, count: Size) -> List<Step> {
+fn make_changes(edit expected: Model, count: Size, next_step: fn(Model) -> Step) -> List<Step> {
   var acknowledged = List<Step>()
   for index in 0..visits.size + count {
-    step = if visits.get(index) is some(visit) {
-      Step.open(visit, 2)
-    } else {
-      expected.random_change()
-    }
+    step = if visits.get(index) is some(visit) { Step.open(visit, 2) } else { next_step(expected) }
 
     reply = take_step("ann", step)
     expect reply == expected.handle(step)
@@ -1295,14 +1291,24 @@ fn every_query() -> List<Step> {
   ]) + [:finished(0)]
 }
 
+fn expect_repeats_change_nothing(next_step: fn(Model) -> Step) {
+  var expected = Model()
+  acknowledged = make_changes(edit expected, 24, next_step)
+
+  // The model isn't told of these, so no later reply may show them.
+  for step in acknowledged { _ = take_step("ann", step) }
+  for step in every_query() { expect take_step("ann", step) == expected.handle(step) }
+}
+
 test "corrections follow the model, and no acknowledged line changes anything when it's sent again" {
   with_server(() => simulate(only: [], () => {
-    var expected = Model()
-    acknowledged = make_changes(edit expected, 24)
+    expect_repeats_change_nothing(now => now.random_change())
+  }))
+}
 
-    // The model isn't told of these, so no later reply may show them.
-    for step in acknowledged { _ = take_step("ann", step) }
-    for step in every_query() { expect take_step("ann", step) == expected.handle(step) }
+test "recounts follow the model, and no acknowledged line changes anything when it's sent again" {
+  with_server(() => simulate(only: [], () => {
+    expect_repeats_change_nothing(now => now.random_change_or_recount())
   }))
 }
 
@@ -1374,7 +1380,7 @@ test "histories and rows follow the model across restarts" {
   with_server(() => simulate(only: [], () => {
     var expected = Model()
     for how in Restart.all {
-      _ = make_changes(edit expected, 8)
+      _ = make_changes(edit expected, 8, now => now.random_change())
       restart(how)
       close("ann")
     }

@@ -10,6 +10,7 @@ pub type Step =
   | sample(visit: Visit, point: Int, core: Core)
   | lost(visit: Visit, point: Int)
   | correct(visit: Visit, point: Int, version: Int, core: Core?)
+  | recount(visit: Visit, from: Int, to: Int)
   | status(visit: Visit)
   | points(visit: Visit)
   | history(visit: Visit, point: Int)
@@ -27,6 +28,7 @@ pub fn Step.line(self) -> Text {
     :correct(visit, point, version, none) => "CORRECT {visit.words()} {point} {version} LOST"
     :correct(visit, point, version, some(core)) =>
       "CORRECT {visit.words()} {point} {version} {core.words()}"
+    :recount(visit, from, to) => "RECOUNT {visit.words()} {from} {to}"
     :status(visit) => "STATUS {visit.words()}"
     :points(visit) => "POINTS {visit.words()}"
     :history(visit, point) => "HISTORY {visit.words()} {point}"
@@ -40,6 +42,7 @@ pub type Model {
   counts: Map<Visit, Int> = Map(),
   versions: Map<(Visit, Int), List<Version>> = Map(),
   short: Set<(Visit, Int)> = Set(),
+  recounts: Map<Visit, List<(Int, Int)>> = Map(),
   rows: List<Text> = [],
   last_rows: Map<Visit, Int> = Map(),
 }
@@ -62,6 +65,7 @@ pub fn Model.handle(edit self, step: Step) -> Text {
       @report(visit, point, :lost) else @status(visit)
     }
     :correct(visit, point, version, core) => @correct(visit, point, version, core)
+    :recount(visit, from, to) => @recount(visit, from, to)
     :status(visit) => if @counts.has(visit) { @status(visit) } else { "ERR missing" }
     :points(visit) => {
       count = @counts.get(visit) else return "ERR missing"
@@ -69,8 +73,8 @@ pub fn Model.handle(edit self, step: Step) -> Text {
     }
     :history(visit, point) => {
       count = @counts.get(visit) else return "ERR missing"
-      if point > count { return "ERR point" }
       all = @versions_of(visit, point)
+      if point > count and all.is_empty() { return "ERR point" }
       counted(List.filled_by(all.size, i => "point={point} version={i + 1} {describe(all[i])}"))
     }
     :finished(after) => {
@@ -129,9 +133,30 @@ fn Model.correct(edit self, visit: Visit, point: Int, version: Int, core: Core?)
   if core is some(numbers) { @acknowledge(visit, point, numbers) } else { @status(visit) }
 }
 
+fn Model.recount(edit self, visit: Visit, from: Int, to: Int) -> Text {
+  count = @counts.get(visit) else return "ERR missing"
+  earlier = @recounts.get(visit) else []
+  if from != count {
+    return if earlier.last() == (from, to) { @status(visit) } else { "ERR conflict" }
+  }
+
+  if to == from { return @status(visit) }
+  if earlier.has((from, to)) { return "ERR conflict" }  // NOTES.md, rule 5
+
+  was_open = not @unsettled(visit).is_empty()
+  @counts[visit] = to
+  @recounts.get_or_insert(visit, []).push((from, to))
+  @tell_office(visit, was_open)
+  @status(visit)
+}
+
 fn Model.add_version(edit self, visit: Visit, point: Int, version: Version) {
   was_open = not @unsettled(visit).is_empty()
   @versions.get_or_insert((visit, point), []).push(version)
+  @tell_office(visit, was_open)
+}
+
+fn Model.tell_office(edit self, visit: Visit, was_open: Bool) {
   is_open = not @unsettled(visit).is_empty()
   if was_open and is_open { return }
 
@@ -198,8 +223,8 @@ fn Model.status(self, visit: Visit) -> Text {
 
 fn Model.results(self, visit: Visit) -> Text {
   var count = 0, lost = 0, depth = 0, water = 0
-  for (sampled, _), all in @versions {
-    if sampled != visit { continue }
+  for (sampled, point), all in @versions {
+    if sampled != visit or point > @counts[visit] { continue }
     if all.last() is some(:lost) { lost += 1 }
     some(:valid(core)) = all.last() else continue
     count += 1
@@ -249,7 +274,7 @@ pub const visits: List<Visit> = [
 pub fn random_step() -> Step {
   visit = visits[if Sim.below(3) == 0 { 1 + Sim.below(2) } else { 0 }]
   point = 1 + Sim.below(3)
-  match Sim.below(16) {
+  match Sim.below(18) {
     0 | 1 => :open(visit, point)
     2 => :lost(visit, point)
     3 => :status(visit)
@@ -258,6 +283,7 @@ pub fn random_step() -> Step {
     6 => :history(visit, point)
     7 => :correct(visit, point, Sim.below(4), none)
     8..=10 => :correct(visit, point, Sim.below(4), random_core())
+    11 | 12 => :recount(visit, point, 1 + Sim.below(3))
     else => :sample(visit, point, random_core())
   }
 }
@@ -282,6 +308,14 @@ pub fn Model.random_change(self) -> Step {
     4 => :correct(visit, point, version, none)
     else => :correct(visit, point, version, core)
   }
+}
+
+// Half of these are recounts, which often drop a point that's been reported, or bring one back.
+pub fn Model.random_change_or_recount(self) -> Step {
+  if Sim.below(2) == 0 { return @random_change() }
+  visit = visits[if Sim.below(4) == 0 { 1 } else { 0 }]
+  from = if Sim.below(4) == 0 { 1 + Sim.below(4) } else { @counts.get(visit) else 1 }
+  :recount(visit, from, [1, 1, 2, 2, 3, 4][Sim.below(6)])
 }
 
 // Most are near 90%, some are near 20 kg/m3, and a few are impossible. With an area of 4,000, an
