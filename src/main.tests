@@ -1137,6 +1137,36 @@ test "whatever fails, a correction and its row are saved together or not at all"
   })
 }
 
+test "whatever fails, STATUS, POINTS and the office's last row go by one number of points" {
+  with_server(() => {
+    var before = Model()
+    for step in [Step.open(visits[0], 2), :lost(visits[0], 1), :lost(visits[0], 2)] {
+      expect take_step("ann", step) == before.handle(step)
+    }
+
+    recount: Step = :recount(visits[0], 2, each(1, 3))
+    var after = copy before
+    acknowledged = after.handle(recount)
+    reply = simulate(() => take_step("ann", recount))
+    restart(:power_cut)
+
+    queries: [Step] = [:status(visits[0]), :points(visits[0]), :history(visits[0], 2), :finished(0)]
+    dropped = queries.map(query => before.handle(query))
+    saved = queries.map(query => after.handle(query))
+    seen = queries.map(query => take_step("office", query))
+    if reply == "ERR full" {
+      expect seen == dropped
+    } else if reply.is_empty() or reply == "ERR down" {
+      expect seen == dropped or seen == saved
+    } else {
+      expect reply == acknowledged and seen == saved
+    }
+
+    expect take_step("ann again", recount) == acknowledged
+    expect queries.map(query => take_step("office", query)) == saved
+  })
+}
+
 test "the earliest and latest dates are read back after a restart" {
   with_server(() => {
     date = each("0000-01-01", "1969-12-31", "9999-12-31")
@@ -1343,6 +1373,28 @@ test "on a full disk, a correction is refused and not logged, unless it's a repe
   })
 }
 
+test "on a full disk, a recount is refused and not logged, unless it changes nothing" {
+  with_server(() => {
+    _ = send("ann", "OPEN rose 2027-01-07 3")
+    _ = send("ann", "RECOUNT rose 2027-01-07 3 2")
+
+    since = checkpoint()
+    set_disk_fault(:full)
+    expect_session("""
+      > RECOUNT R 2 1
+      ERR full
+      > RECOUNT R 3 2
+      OK unsampled=1,2 resample=-
+      > RECOUNT R 2 2
+      OK unsampled=1,2 resample=-
+      """)
+    expect not since.was_logged("survey recounted")
+
+    set_disk_fault(:ok)
+    expect_session("> RECOUNT R 2 1\nOK unsampled=1 resample=-")
+  })
+}
+
 type Restart = stop | crash | power_cut
 
 fn restart(how: Restart) {
@@ -1466,5 +1518,28 @@ test "when two crews correct the same version at once, one stands and the other 
     standing = replies[0].trim_prefix("COMPLETE ").cut_text(" point_water_mm=").0
     expect send("office", "FINISHED 1")
       == "OK count=1\nnumber=2 course=rose date=2027-01-07 {standing} replaces=1"
+  }))
+}
+
+test "recounts, reports and queries that overlap match some order too" {
+  with_server(() => simulate(only: [], () => {
+    var first = Model()
+    for step in [Step.open(visits[0], 2), :lost(visits[0], 1)] {
+      expect take_step("lead", step) == first.handle(step)
+    }
+
+    queries: [Step] = [:status(visits[0]), :points(visits[0]), :finished(0)]
+    expect_crews_fit(first, 3, 3, () => {
+      if Sim.below(3) == 0 { queries[Sim.below(3)] } else { first.random_change_or_recount() }
+    })
+  }))
+}
+
+test "when two crews recount a survey at once, one number stands and the other crew is told" {
+  with_server(() => simulate(only: [], () => {
+    _ = send("lead", "OPEN rose 2027-01-07 12")
+    replies = tasks.map([2, 3], to => send("crew {to}", "RECOUNT rose 2027-01-07 12 {to}")).sorted()
+    expect replies[0].starts_with("ERR conflict ")
+    expect replies[1] == send("office", "STATUS rose 2027-01-07")
   }))
 }
