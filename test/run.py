@@ -1,6 +1,6 @@
 #!/usr/bin/env python3
-"""Runs the built server on real sockets: many crews at once, the largest course, a long history, a
-kill, too many connections and a stop.
+"""Runs the built server on real sockets: many crews at once, the largest course, a long history,
+many recounts, a kill, too many connections and a stop.
 
 The test runner sets PROGRAM and PORT, and starts this in an empty folder.
 """
@@ -118,6 +118,27 @@ def check_corrections(office, old_rows):
     assert office.send(f"LOST 0 {DATE} 1").startswith("ERR stale ")
 
 
+def drop_points(client):
+    """Takes the largest course down to one point, a point at a time."""
+    for count in range(999, 0, -1):
+        reply = client.send(f"RECOUNT {LARGEST_COURSE} {DATE} {count + 1} {count}")
+        assert reply.startswith("COMPLETE ") and reply.endswith(f" valid={count} lost=0"), reply
+
+
+def check_recounts(office, old_rows, old_points):
+    rows = office.pull_all()
+    assert rows[: len(old_rows)] == old_rows
+    assert [row.split()[6] for row in rows[len(old_rows) :]] == [
+        f"valid={count}" for count in range(999, 0, -1)
+    ]
+    assert office.list_rows(f"POINTS {LARGEST_COURSE} {DATE}") == old_points[:1]
+    assert office.list_rows(f"HISTORY {LARGEST_COURSE} {DATE} 1000")[1:] == old_points[-1:]
+
+    assert office.send(f"RECOUNT {LARGEST_COURSE} {DATE} 1 1000").endswith(" valid=1000 lost=0")
+    assert office.send(f"RECOUNT {LARGEST_COURSE} {DATE} 1000 999").startswith("ERR conflict ")
+    assert office.list_rows(f"POINTS {LARGEST_COURSE} {DATE}") == old_points
+
+
 def fill_with_crews():
     """Connects crews until one is turned away. Returns those that got in, and that one's course."""
     crews = []
@@ -171,9 +192,19 @@ try:
 
     server.kill()
     server.wait()
-    server = start_server(allow_few_files)
+    server = start_server()
     office = Client()
     check_corrections(office, rows)
+
+    rows = office.pull_all()
+    points = office.list_rows(f"POINTS {LARGEST_COURSE} {DATE}")
+    drop_points(office)
+
+    server.kill()
+    server.wait()
+    server = start_server(allow_few_files)
+    office = Client()
+    check_recounts(office, rows, points)
     check_busy()
 
     server.terminate()
