@@ -282,6 +282,20 @@ pub inline fn State.apply(edit self, report: Report) -> Outcome {
     }
   }
 
+  // **Recounts.** The number of points changes only by a recount that names it, which changes no
+  // point that the survey has both before and after.
+  claim if earlier is some(was)
+      and @surveys.row(report.id) is some(now)
+      and now.points.size != was.points.size {
+    report.action is :recount(from, _)
+      and from == was.points.size
+      and every index in 0..min(was.points.size, now.points.size) {
+        now.points[index] == was.points[index]
+      }
+  }
+
+  claim @notes_recount(old self, report.id)
+
   before = @surveys.get(report.id)
   outcome = @act_on(report)
   prove if (old self).list_is_sound() {
@@ -308,6 +322,7 @@ fn State.add_row(edit self, id: SurveyId, old_results: Summary?, results: Summar
   }
 
   claim identical(@surveys, old @surveys) and identical(@replaced_points, old @replaced_points)
+  claim identical(@recounts, old @recounts)
 
   number = @finished.size() + 1
   if @last_row(id) is some(previous) {
@@ -326,6 +341,7 @@ fn State.act_on(edit self, report: Report) -> Outcome {
   claim @surveys.differs_only_at(old @surveys, report.id)
   claim identical(@finished, old @finished) and identical(@entries, old @entries)
   claim @archives_changes(old self)
+  claim @notes_recount(old self, report.id)
 
   match report.action {
     :open(count) => :noted(@open(report.id, count))
@@ -463,6 +479,21 @@ spec fn State.archives_changes(self, before: State) -> Bool {
   }
 }
 
+// A change to a survey's number of points is kept as its next recount. Nothing else is, and none is
+// forgotten.
+spec fn State.notes_recount(self, before: State, id: SurveyId) -> Bool {
+  was = before.surveys.row(id) else return identical(@recounts, before.recounts)
+  now = @surveys.row(id) else return false
+  if now.points.size == was.points.size { return identical(@recounts, before.recounts) }
+
+  key = (id, was.points.size, now.points.size)
+  @recounts.differs_only_at(before.recounts, key)
+    and before.recounts.row(key) is none
+    and @recounts.row(key) is some(number)
+    and number == before.recounts.count_in(:under(id)) + 1
+    and number == @recounts.count_in(:under(id))
+}
+
 spec fn State.accepts(self, report: Report) -> Bool {
   found = @surveys.row(report.id) else return report.action is :open(_)
   match report.action {
@@ -493,6 +524,7 @@ spec fn is_recorded(action: Action, earlier: Survey?, later: Survey) -> Bool {
     :sample(number, measured) => later.records(found, number, :sample(measured))
     :mark_lost(number) => later.is_changed_only_at(found, number, :lost)
     :correct(number, _, correction) => later.records(found, number, correction)
+    :recount(_, to) if to == found.points.size => later == found
     :recount(_, to) => later.is_recount_of(found, to)
   }
 }

@@ -105,7 +105,10 @@ pub fn send_twice(edit state: State, report: Report) -> ProofOnly<Bool> {
 
   first = state.apply(report) catch _ { return proof_only(true) }
   spec between = state
+  prove state.accepts(report)
   second = state.apply(report)
+  prove state.surveys.row(report.id) == between.surveys.row(report.id) by { cases report.action }
+  prove identical(state, between)
   proof_only(
     second == first
       and identical(state.finished, between.finished)
@@ -206,6 +209,27 @@ pub fn pull_all(state: State) -> List<Finished> {
     if page.is_empty() { return pulled }
     pulled.append(page)
   }
+}
+
+// STATUS, POINTS and a survey's last row all go by one number of points.
+pub fn compare_counts(state: State, id: SurveyId, last_row: Size) -> ProofOnly<Bool> {
+  proved require state.list_is_sound()
+  proved require state.finished.row(last_row) == id and state.is_last_row(last_row, id)
+  claim if succeeds { result }
+
+  points = state.points(id)
+  filed = state.finished_at(last_row).entry.results
+  status = state.progress(id)
+  proof_only(
+    match status {
+      :complete(summary) => filed == summary and summary.valid + summary.lost == points.size
+      :open(unsampled, to_resample) => filed is none
+        and (every number in unsampled + to_resample { 1 <= number <= points.size })
+        and every row in points {
+          row.point.is_settled() or unsampled.has(row.number) or to_resample.has(row.number)
+        }
+    }
+  )
 }
 
 // No cursor makes a pull panic.

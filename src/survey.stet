@@ -78,6 +78,8 @@ pub fn Survey.point(self, number: PointNumber) -> Point fails Rejection {
 
 // What a point holds, even if it has been dropped. One that the survey has never had is unsampled.
 pub fn Survey.kept_point(self, number: PointNumber) -> Point {
+  claim result == ((@points + @dropped).get(number - 1) else :unsampled)
+
   @points.get(number - 1) else @dropped.get(number - 1 - @points.size) else :unsampled
 }
 
@@ -282,6 +284,7 @@ pub fn Survey.is_complete(self) -> Bool {
 pub fn Survey.progress(self) -> Progress {
   claim (result is :complete(_)) == @is_complete()
   claim if result is :complete(summary) { summary == @summary() }
+  claim if result is :complete(summary) { summary.valid + summary.lost == @points.size }
 
   // **Points to visit.** Each list has just the points in that state, once each and in order.
   claim if result is :open(unsampled, to_resample) {
