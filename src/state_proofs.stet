@@ -107,7 +107,7 @@ pub fn send_twice(edit state: State, report: Report) -> ProofOnly<Bool> {
   spec between = state
   prove state.accepts(report)
   second = state.apply(report)
-  prove state.surveys.row(report.id) == between.surveys.row(report.id) by { cases report.action }
+  prove state.surveys.row(report.id) == between.surveys.row(report.id)
   prove identical(state, between)
   proof_only(
     second == first
