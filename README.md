@@ -3,19 +3,20 @@
 Hydrology crews report snow tube samples to this server over TCP, one line each. It converts each
 sample to water equivalent, asks at once for a resample if a core is under 90% of the snow's depth,
 and returns the course's averages when it's complete. Crews can read points back and correct them,
-even in a finished survey. The district office pulls finished courses, and each later change to one.
+or the number of points, even in a finished survey. The district office pulls finished courses, and
+each later change to one.
 
     stet build
     tmp/main --listen 127.0.0.1:7000 --data data
 
-It saves its data in that folder, and logs resample requests, corrections and the office's new rows
-to standard error. A crash may leave a line out of the log, so `FINISHED` and `HISTORY` are the
-record. There's no sign-in, so listen only on the district's own network. NOTES.md has the rules.
+It saves its data in that folder, and logs resample requests, corrections, recounts and the office's
+new rows to standard error. A crash may leave a line out of the log, so `FINISHED` and `HISTORY` are
+the record. There's no sign-in, so listen only on the district's own network. NOTES.md has the rules.
 
 If the folder is missing, the server starts with no data, so after the first run set `DATA_THERE=1`
 to have it refuse instead. After a restore from a backup, have the office pull again from 0, or it
-may miss courses without warning. Data from before corrections opens as it is, but once a point has
-been corrected, a build from before then refuses to start on it.
+may miss courses without warning. An earlier build's data opens as it is. But once it holds a
+correction or a recount, a build that doesn't have that command refuses to start on it.
 
 ## A session
 Connect with `nc 127.0.0.1 7000`, and type what follows each `>`.
@@ -53,6 +54,7 @@ A *survey* is one course on one date, and any number of crews may report to it.
 | `LOST course date point` | Gives up on a point that has no valid sample |
 | `CORRECT course date point version depth core weight tare area` | Replaces that version of a point with a sample |
 | `CORRECT course date point version LOST` | Replaces it with a mark of lost |
+| `RECOUNT course date old new` | Changes a survey's number of points from `old` to `new` |
 | `STATUS course date` | Says what a survey still needs, or its results |
 | `POINTS course date` | Lists each point's current version |
 | `HISTORY course date point` | Lists a point's versions, from 1 |
@@ -99,10 +101,23 @@ Read the version from `POINTS`, and give it to `CORRECT`. The first of these app
 A `SAMPLE` or `LOST` that matches a replaced version gets `ERR stale`, unless the point holds that
 again. Only `CORRECT` goes back to an earlier value.
 
-The office gets a row when a survey first finishes, and another whenever a new version leaves it
-complete or reopens it. A row that reopens it has `state=withdrawn` in place of results. Each later
-row ends with `replaces=N`, the number of that survey's previous row. **File only a survey's last
-row.** No row changes once it's listed.
+The office gets a row when a survey first finishes, and another whenever a new version or a new number
+of points leaves it complete or reopens it. A row that reopens it has `state=withdrawn` in place of
+results. Each later row ends with `replaces=N`, the number of that survey's previous row. **File only
+a survey's last row.** No row changes once it's listed.
+
+## Recounts
+If `OPEN` gave the wrong number of points, send `RECOUNT`, whether or not the survey has finished.
+The first of these applies, and a success gets the reply that `STATUS` would:
+1. If both numbers are the survey's, or the line repeats its latest recount, nothing changes.
+2. If `old` isn't the survey's number, the reply is `ERR conflict`.
+3. If the survey has gone from `old` to `new` before, the reply is `ERR conflict` too, since the line
+   may be a late repeat. If you mean it, go by way of another number.
+4. Points are added at the end or dropped from the end, and `OPEN` then needs the new number.
+
+A dropped point isn't in `POINTS` or the results, and a report to it gets `ERR point`. But what it
+held is kept. `HISTORY` lists any versions that it has, and if a later recount adds it again, it comes
+back as it was. Any other added point is unsampled.
 
 ## What's proved
 **Samples and results**
@@ -128,7 +143,9 @@ row.** No row changes once it's listed.
   snow, or it's 300 mm deep or more and under 20 kg/m3. But it refuses a valid sample or a mark of
   lost that it has held before. By `SAMPLE`, a valid point accepts the very same numbers again,
   however light, and no others. Saving a report can still fail, as when the disk is full.
-- `CORRECT` is accepted in just cases 2 and 4 above, and the point then holds what was sent.
+- `CORRECT` is accepted in just its cases 2 and 4, and the point then holds what was sent.
+- `RECOUNT` is accepted in just its cases 1 and 4, and the survey then has the new number of points.
+  Nothing else changes that number. A dropped point accepts no report.
 - An accepted sample, even by `CORRECT`, is answered with a resample request exactly when its core
   is short. The request has that point, and the shortest core that would do. A valid sample is
   answered with its own water equivalent, and its survey's progress.
@@ -139,9 +156,11 @@ row.** No row changes once it's listed.
 
 **Versions**
 - A valid or lost point changes only by a `CORRECT` that names its current version.
+- A recount changes no point, whether it stays, is dropped or comes back. One that the survey has
+  never had is added unsampled.
 - Each change to a point adds one to its version, except for a short core at version 0.
-- No change alters or removes any version of any point. That's also checked on every change, and
-  nothing is saved if it's broken.
+- No change alters or removes any version of any point, even a dropped one. That's also checked on
+  every change, and nothing is saved if it's broken.
 - `POINTS` has each point's current version, and `HISTORY` has all of one point's, in order.
 
 **The office**
@@ -150,6 +169,7 @@ row.** No row changes once it's listed.
 - A row never changes once it's listed. A survey's later rows each name its previous one.
 - Every complete survey is listed. A listed survey's last row has the results that `STATUS` gives,
   or withdraws the survey if it's open again.
+- `STATUS`, `POINTS` and a survey's last row go by the same number of points.
 - A page has the next 100 rows, or all that are left. So pulling from 0 until a page is empty gets
   every row exactly once.
 
@@ -163,8 +183,8 @@ wrote from empty, and isn't checked at startup.
   and digits of replies, which `ERR` a refusal gets, and the log. A plain model checks the replies
   to random requests, on several courses, dates and tubes, and across restarts.
 - That concurrent crews' replies match some one-at-a-time order.
-- That acknowledged reports survive a crash, a power failure or a bad disk, that a correction and
-  its row are saved together, and that a report can be sent again after one, or while the disk is
-  full.
+- That acknowledged reports survive a crash, a power failure or a bad disk, that a correction or a
+  recount is saved together with its row, and that a report can be sent again after one, or while
+  the disk is full.
 - That an earlier build's files open, even with a light sample in them, and keep their rows.
 - The limits on a line's length, on silence, on slow lines and on the number of connections.
