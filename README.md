@@ -120,39 +120,47 @@ held is kept. `HISTORY` lists any versions that it has, and if a later recount a
 back as it was. Any other added point is unsampled.
 
 ## What's proved
+A survey's progress and results go by the points that it has now. So a recount can take a valid
+sample out of the averages, or finish a survey by dropping a point that was waiting for a resample.
+
 **Samples and results**
 - No survey holds a core that's under 90% of its depth.
-- No change adds a valid sample that's 300 mm deep or more and under 20 kg/m3. One that's already in
-  the saved data stays valid, and is still averaged.
+- No new sample is valid if it's 300 mm deep or more and under 20 kg/m3. One that's already in the
+  saved data is still averaged, until it's corrected.
 - A survey is complete exactly when no point is unsampled or waiting for a resample. Until then, its
-  two lists have just the points in those states, once each and in order.
+  `unsampled` and `resample` lists have just the points in those states, once each and in order.
 - A point's water equivalent is its grams over its cutter's area, to the nearest tenth of a
   millimetre, with halves rounded up.
 - A point's density is its rounded water over its depth, with halves rounded up.
 - A course's depth and water equivalent are the means of the points whose current versions are
-  valid, and its density is their total water over their total depth, each with halves rounded up.
+  valid, and its density is their total water over their total depth. All go by the points' rounded
+  water, and round halves up.
 - A course never has more water than snow, and its water equivalent is between its driest and its
   wettest valid point's.
 
 **Reports**
 - A report changes only the survey with its course and date, and a sample, a mark of lost or a
-  correction changes only its own point. A report that's refused changes nothing.
-- `OPEN` is accepted unless the survey has a different number of points. A point that's unsampled or
-  waiting for a resample accepts a mark of lost, and any short core. It accepts any other sample,
-  unless the core is longer than the depth, the weight is under the tare, there's more water than
-  snow, or it's 300 mm deep or more and under 20 kg/m3. But it refuses a valid sample or a mark of
-  lost that it has held before. By `SAMPLE`, a valid point accepts the very same numbers again,
-  however light, and no others. Saving a report can still fail, as when the disk is full.
-- `CORRECT` is accepted in just its cases 2 and 4, and the point then holds what was sent.
-- `RECOUNT` is accepted in just its cases 1 and 4, and the survey then has the new number of points.
-  Nothing else changes that number. A dropped point accepts no report.
+  correction changes only its own point.
+- A report that the rules below refuse changes nothing. One that they accept can still get `ERR down`,
+  and may then have been saved, or `ERR full`. That `ERR full` saves nothing is only tested.
+- `OPEN` is accepted unless the survey has a different number of points.
+- A point that's unsampled or waiting for a resample accepts any short core. It accepts `LOST` unless
+  it has been lost before. It accepts any other `SAMPLE`, unless:
+  - the core is longer than the depth, the weight is under the tare, or there's more water than snow,
+  - the snow is 300 mm deep or more and under 20 kg/m3, or
+  - the point has held those very numbers before.
+- A valid point accepts a `SAMPLE` with the very same numbers, however light, and no other.
+- `CORRECT` is accepted just when cases 2 and 4 under Corrections say, and the point then holds what
+  was sent.
+- `RECOUNT` is accepted just when cases 1 and 4 under Recounts say, and the survey then has the new
+  number of points. Nothing else changes that number. A dropped point accepts no report.
 - An accepted sample, even by `CORRECT`, is answered with a resample request exactly when its core
   is short. The request has that point, and the shortest core that would do. A valid sample is
   answered with its own water equivalent, and its survey's progress.
 - An accepted report that's sent again changes nothing, whatever other reports came in between. If
-  none did, it gets the same answer.
+  none did, it gets the same answer. Otherwise it may be refused, though it was saved the first time.
 - A report that leaves its survey as it was has nothing to save.
-- Only src/owner.stet changes the store, and it acknowledges a report only after a save succeeds.
+- The one task that saves reports accepts each only after the store says that its save succeeded.
 
 **Versions**
 - A valid or lost point changes only by a `CORRECT` that names its current version.
@@ -174,9 +182,10 @@ back as it was. Any other added point is unsampled.
   every row exactly once.
 
 **Where the proofs stop.** They start from a request that has been parsed, and end at an answer that
-has yet to be put into words. They assume that Stet's store keeps rows as it says. What they say of
-the whole list, and of how versions are numbered, is for data that this server or an earlier build
-wrote from empty, and isn't checked at startup.
+has yet to be put into words and sent. They assume that Stet's store keeps what it has saved. The
+rules on the office's rows and on version numbers also assume that only this server, or an earlier
+build of it, has written the data. That isn't checked at startup, and after a crash the server may not
+notice that a data file has been cut short.
 
 ## What's only tested
 - Reading a line, carrying the request to the store and its answer back to the right crew, the words
