@@ -56,3 +56,58 @@ These gaps are already recorded as rules, and each is as NOTES.md or README.md s
 - After a restore, an office that had row 2 gets `OK count=0`, and misses the new row 2.
 - A tare typed twice is averaged as no water at a depth of 299 mm, and so is one in deeper snow in
   old data. Each about halved a two-point course's water equivalent, with no warning.
+
+## 2027-01-07, second review, at 8ae13d1
+This one looked where the first didn't. **It found one small bug,** and no acknowledged report was lost.
+`R` stands for `rose 2027-01-07`.
+
+### The bug
+**After a restart on a full disk, a repeat of a saved sample is told that nothing was recorded.**
+1. Start a fresh server, with its log going to a pipe. Send `OPEN R 1` and
+   `SAMPLE R 1 1500 1420 2780 2250 1117`, which gets `COMPLETE … water_mm=474.5 …`.
+2. Take its room away, by `prlimit --pid PID --fsize=0:`. Send `OPEN alta 2027-01-07 1`, which rightly
+   gets `ERR full`. The bug needs this refused write. So far, the sample can still be repeated.
+3. Stop or kill the server, and start it on the same data, under `prlimit --fsize=0:`.
+4. Send the sample again, as a crew that missed its reply would.
+
+*The right answer* is the same `COMPLETE`. NOTES.md says that on a full disk "Queries go on, and so do
+repeats of what's already saved", and b866954 took this very reply for a bug.
+
+*The program answers* `ERR full the server has no room, so nothing was recorded`, while `STATUS` and
+`FINISHED` show the course complete. So the crew is sent back to a point that's done. `OPEN R 1`,
+`RECOUNT R 1 1` and a `CORRECT` to the same numbers get that reply too, though none needs room, and so
+does `OPEN R 5` in place of `ERR conflict`. It ended by itself, 3 to 22 seconds after room was made.
+
+The same steps fail with a limit of 8 KB on 200 courses, and with every write failing with `ENOSPC` (by
+`strace`). With room for a copy of the data at startup, the repeat worked. It also fails with no restart,
+after one new report, if `fdatasync` and `fsync`, or `pwrite64` and `ftruncate`, keep giving `ENOSPC`.
+A real disk wasn't filled.
+
+### What else was tried, on the built server
+- Three earlier builds, made from the history: upgrading, going back and upgrading again, after a kill
+  and after a stop. Each kept its rows, or refused to start and left the files alone, as README.md says.
+- 216 runs with disk errors injected during a last sample, a correction or a recount, followed by a
+  repeat, a kill or a stop. Also a sync that stalls for over a minute, and a stop during a stalled one.
+- 220,000 random lines on courses of up to 1,000 points against a new model, with 71 kills aimed at the
+  store's upkeep of its files. Every reply, row and history matched.
+- Twelve handovers by `STET_TAKE_OVER`, with eight crews reporting and the office pulling.
+- A log that's unread, closed or full, which held up no crew. Signals, odd `--data` paths, and `DATA_THERE`.
+- Half-closed and slow clients, lines sent a byte at a time, ten minutes of silence, web requests, and a
+  flood of 60,000 large queries. With one address holding all the connections it could, another got in.
+
+### For the owner to decide
+1. **A mistyped cutter area is averaged with no warning.** In a survey of two points, follow the sample
+   above with `SAMPLE R 2 1600 1510 2830 2250 11170`, for 1117. That's 32 kg/m3, so it passes, and the
+   course finishes at 263.2 mm where it holds 496.9. Should an area far from the survey's others be queried?
+2. **A file of reports can be taken only in part.** A client that sent `OPEN` and ten samples, and closed
+   without reading, had one sample saved, and nothing was logged. One that half-closes and reads gets
+   them all, except a last line with no newline, which gets no reply and no error. None of those lost
+   lines was acknowledged. Should README.md say to end every line, and to count the replies?
+3. **README.md speaks of a restore, but not of how to take a backup.** Of 1,090 copies made by `cp -a`
+   from a very busy server, one was refused as damaged. Four started with no warning, and lacked 4 to 60
+   rows that were acknowledged before the copy began. Should it name `stet deploy backup`?
+4. **The log can lose lines without a crash.** With its reader stalled, 82,041 of 100,000 resample
+   requests were dropped, and a later line gave that count. That's Stet's way of logging, but README.md
+   warns only of a crash, and nothing else records a first short core once its point is settled.
+5. **One line of NOTES.md says too much.** At a valid point, it has "anything else" get `ERR settled`, but
+   impossible numbers get their own error, such as `ERR overlong`. The ticket for `ERR light` kept that order.
