@@ -789,6 +789,57 @@ test "a survey that was finished by marking its extra points lost can be rid of 
   })
 }
 
+const recounts_over_work = """
+  > OPEN R 3
+  OK unsampled=1,2,3 resample=-
+  > SAMPLE R 1 1500 1420 2780 2250 1117
+  OK unsampled=2,3 resample=- point_water_mm=474.5
+  > SAMPLE R 2 1600 1300 2700 2250 1117
+  RESAMPLE point=2 min_core_mm=1440
+  > SAMPLE R 3 3000 2900 3500 2250 1117
+  OK unsampled=- resample=2 point_water_mm=1119.1
+  > RECOUNT R 3 1
+  ERR sampled
+  > RECOUNT R 3 2
+  ERR sampled
+  > RECOUNT R 4 1
+  ERR conflict
+  > CORRECT R 3 1 LOST
+  OK unsampled=- resample=2
+  > RECOUNT R 3 1
+  ERR sampled
+  > STATUS R
+  OK unsampled=- resample=2
+  > FINISHED 0
+  OK count=0
+  """
+
+const recounts_over_lost_points = """
+  > LOST R 2
+  COMPLETE depth_mm=1500.0 water_mm=474.5 density_kg_m3=316 valid=1 lost=2
+  > RECOUNT R 3 1
+  COMPLETE depth_mm=1500.0 water_mm=474.5 density_kg_m3=316 valid=1 lost=0
+  > RECOUNT R 3 1
+  COMPLETE depth_mm=1500.0 water_mm=474.5 density_kg_m3=316 valid=1 lost=0
+  > RECOUNT R 1 4
+  OK unsampled=4 resample=-
+  > RECOUNT R 4 2
+  COMPLETE depth_mm=1500.0 water_mm=474.5 density_kg_m3=316 valid=1 lost=1
+  > RECOUNT R 2 1
+  COMPLETE depth_mm=1500.0 water_mm=474.5 density_kg_m3=316 valid=1 lost=0
+  > RECOUNT R 1 3
+  COMPLETE depth_mm=1500.0 water_mm=474.5 density_kg_m3=316 valid=1 lost=2
+  > RECOUNT R 3 1
+  ERR conflict
+  """
+
+test "a recount can't drop a valid sample or a resample request, until they're marked lost" {
+  with_server(() => {
+    expect_session(recounts_over_work)
+    expect_session(recounts_over_lost_points)
+  })
+}
+
 const dropping_reported_points = """
   > OPEN R 5
   OK unsampled=1,2,3,4,5 resample=-
