@@ -142,6 +142,10 @@ fn Model.recount(edit self, visit: Visit, from: Int, to: Int) -> Text {
 
   if to == from { return @status(visit) }
   if earlier.has((from, to)) { return "ERR conflict" }  // NOTES.md, rule 5
+  for point in to + 1..=from {
+    was_reported = @current(visit, point) is not none or @short.has((visit, point))
+    if was_reported and @current(visit, point) != :lost { return "ERR sampled" }
+  }
 
   was_open = not @unsettled(visit).is_empty()
   @counts[visit] = to

@@ -93,6 +93,7 @@ pub State is saved_state.Stored {
       proved require if before.histories_are_whole() { after.histories_are_whole() }
       proved require after.keeps_versions_of(before)
       proved require after.adds_no_light_sample_to(before)
+      proved require after.drops_no_work_of(before)
     }
   }
 }
@@ -213,6 +214,18 @@ spec fn State.adds_no_light_sample_to(self, before: State) -> Bool {
   every id: SurveyId, number: PointNumber {
     if @point_at(id, number) is some(:valid(kept)) and not kept.measured.are_dense_enough() {
       before.point_at(id, number) == @point_at(id, number)
+    }
+  }
+}
+
+// **Crews' work.** A point that's valid or waiting for a resample stays in its survey. So only a
+// report on that very point can take its sample out of the averages, or let the crew off a
+// resample.
+spec fn State.drops_no_work_of(self, before: State) -> Bool {
+  every id: SurveyId, number: PointNumber {
+    if before.surveys.row(id) is some(was)
+        and was.points.get(number - 1) is some(:valid(_) | :needs_resample) {
+      @surveys.row(id) is some(now) and number <= now.points.size
     }
   }
 }

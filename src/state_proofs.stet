@@ -177,6 +177,18 @@ pub fn send_late(edit state: State, report: Report) {
   _ = state.apply(report)
 }
 
+// A course that owes a resample can only be finished by a report on that very point.
+pub fn send_while_owing(edit state: State, report: Report, owed: PointNumber) {
+  proved require state.surveys.row(report.id) is some(saved)
+    and saved.points.get(owed - 1) is some(:needs_resample)
+  claim if state.is_complete(report.id) {
+    report.action is :sample(number, _) | :mark_lost(number) | :correct(number, _, _)
+      and number == owed
+  }
+
+  _ = state.apply(report)
+}
+
 // The office pulls as README.md says, from 0 until a page is empty.
 pub fn pull_all(state: State) -> List<Finished> {
   proved require state.list_is_sound()
