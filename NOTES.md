@@ -1,17 +1,7 @@
 # Notes
 
 ## Open questions
-The ticket for `RECOUNT` clashes with rules 5 and 9 on the first two of these, and the rules were kept.
-1. Should a dropped point come back unsampled, even if a crew had reported it? The ticket says that
-   added points are unsampled. But two recounts would then wipe a valid sample or a mark of lost
-   without `CORRECT`, and a late repeat of a short core would count as new. So it comes back as it
-   was. A point that nobody reported is added unsampled.
-2. Should a crew be able to make the same recount twice? After 12 to 2 and then 2 to 12, the ticket
-   would accept 12 to 2 again, but that line may be a late repeat. So it gets `ERR conflict`, and a
-   crew that means it goes by way of another number, as in 12 to 13 and then 13 to 2.
-3. Should a recount be able to drop a valid sample, or a point that's waiting for a resample? It can,
-   since the ticket makes no exception, even if another crew has only just reported that point. The
-   sample stops counting, but `HISTORY` has it, and a recount that adds the point brings it back.
+None.
 
 ## Rules that must always hold
 1. A core shorter than 90% of its snow depth is never averaged, and the crew is told at once to
@@ -33,6 +23,7 @@ The ticket for `RECOUNT` clashes with rules 5 and 9 on the first two of these, a
 10. A recount never changes a point that the survey has both before and after it.
 11. `STATUS`, `POINTS` and the office's last row always go by the same number of points, even after
     a crash.
+12. No new recount drops a valid sample, or a point that's waiting for a resample.
 
 ## Other rules
 - A core of exactly 90% is valid.
@@ -60,6 +51,14 @@ The ticket for `RECOUNT` clashes with rules 5 and 9 on the first two of these, a
   only after the other arguments, the survey and the point have passed their checks.
 - Only `RECOUNT` changes a survey's number of points. A dropped point isn't averaged, isn't counted
   as lost, and doesn't keep the survey open.
+- A dropped point that's added again comes back as it was, so two recounts can't wipe a report (rules
+  5 and 9). Only a point that nobody reported is added unsampled.
+- A survey can't have the same recount twice, since the line may be a late repeat (rule 5). After 12
+  to 2 and 2 to 12, a crew that means 12 to 2 goes by way of another number, such as 13.
+- `ERR sampled` is the last check of a recount. A refused recount doesn't count as made, so the same
+  line goes through once those points are lost.
+- A recount that's already in the saved data stands, whatever it dropped, and can be sent again while
+  it's the latest. A valid or waiting point that comes back from it can't be dropped again.
 - `HISTORY` still lists a dropped point's versions (rule 5). If it has none, the reply is `ERR point`.
 - A `RECOUNT` with two equal numbers doesn't count as the survey's latest recount.
 - A repeated report gets the survey's progress as it is now, which may differ from its first reply.

@@ -113,15 +113,18 @@ The first of these applies, and a success gets the reply that `STATUS` would:
 2. If `old` isn't the survey's number, the reply is `ERR conflict`.
 3. If the survey has gone from `old` to `new` before, the reply is `ERR conflict` too, since the line
    may be a late repeat. If you mean it, go by way of another number.
-4. Points are added at the end or dropped from the end, and `OPEN` then needs the new number.
+4. If it would drop a point that's valid or waiting for a resample, the reply is `ERR sampled`. If
+   you mean it, mark those points lost first, which takes `CORRECT` at one that's valid or has been
+   lost before. Then send the same line again.
+5. Points are added at the end or dropped from the end, and `OPEN` then needs the new number.
 
 A dropped point isn't in `POINTS` or the results, and a report to it gets `ERR point`. But what it
 held is kept. `HISTORY` lists any versions that it has, and if a later recount adds it again, it comes
-back as it was. Any other added point is unsampled.
+back as it was. Any other added point is unsampled. A recount that an earlier build saved stands,
+even if it dropped a valid sample or a request for a resample.
 
 ## What's proved
-A survey's progress and results go by the points that it has now. So a recount can take a valid
-sample out of the averages, or finish a survey by dropping a point that was waiting for a resample.
+A survey's progress and results go by the points that it has now, and not by those that were dropped.
 
 **Samples and results**
 - No survey holds a core that's under 90% of its depth.
@@ -152,8 +155,10 @@ sample out of the averages, or finish a survey by dropping a point that was wait
 - A valid point accepts a `SAMPLE` with the very same numbers, however light, and no other.
 - `CORRECT` is accepted just when cases 2 and 4 under Corrections say, and the point then holds what
   was sent.
-- `RECOUNT` is accepted just when cases 1 and 4 under Recounts say, and the survey then has the new
+- `RECOUNT` is accepted just when cases 1 and 5 under Recounts say, and the survey then has the new
   number of points. Nothing else changes that number. A dropped point accepts no report.
+- No new recount, nor any other change, drops a point that's valid or waiting for a resample. A survey
+  that owes a resample can only be finished by a report on that very point.
 - An accepted sample, even by `CORRECT`, is answered with a resample request exactly when its core
   is short. The request has that point, and the shortest core that would do. A valid sample is
   answered with its own water equivalent, and its survey's progress.

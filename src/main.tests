@@ -840,24 +840,43 @@ test "a recount can't drop a valid sample or a resample request, until they're m
   })
 }
 
-const dropping_reported_points = """
-  > OPEN R 5
-  OK unsampled=1,2,3,4,5 resample=-
-  > LOST R 2
-  OK unsampled=1,3,4,5 resample=-
-  > CORRECT R 2 1 1600 1510 2830 2250 1117
-  OK unsampled=1,3,4,5 resample=- point_water_mm=519.2
-  > LOST R 3
-  OK unsampled=1,4,5 resample=-
-  > SAMPLE R 4 1600 1300 2700 2250 1117
-  RESAMPLE point=4 min_core_mm=1440
-  > RECOUNT R 5 1
-  OK unsampled=1 resample=-
-  """
+test "a point that's marked lost and dropped keeps its sample in its history, and comes back lost" {
+  with_server(() => {
+    expect_session(recounts_over_work)
+    _ = send("ann", "RECOUNT rose 2027-01-07 3 2")
+    restart(:power_cut)
+    close("ann")
+    expect_session("""
+      > HISTORY R 3
+      OK count=2
+      point=3 version=1 state=valid depth_mm=3000 core_mm=2900 weight_g=3500 tare_g=2250 area_mm2=1117 water_mm=1119.1 density_kg_m3=373
+      point=3 version=2 state=lost
+      > STATUS R
+      OK unsampled=- resample=2
+      > LOST R 3
+      ERR point
+      > RECOUNT R 2 4
+      OK unsampled=4 resample=2
+      """)
+  })
+}
+
+test "a refused recount isn't logged, and its advice is to mark the points lost" {
+  with_server(() => {
+    expect_session(reading_back)
+    since = checkpoint()
+    expect send("ann", "RECOUNT rose 2027-01-07 3 1")
+      == "ERR sampled that would drop valid samples or resample requests, so mark those points lost first"
+    expect since.log_lines().is_empty()
+  })
+}
+
+// The last build that could drop any point wrote these. It took rose from five points to one, when
+// 2 had been corrected from lost to valid, 3 was lost, and 4 was waiting for a resample.
+const dropped_data = embed "../test/dropped-data/"
 
 test "a dropped point isn't listed or averaged, and takes no report" {
-  with_server(() => {
-    expect_session(dropping_reported_points)
+  with_files(dropped_data, () => {
     expect_session("""
       > POINTS R
       OK count=1
@@ -877,8 +896,7 @@ test "a dropped point isn't listed or averaged, and takes no report" {
 }
 
 test "a dropped point's versions stay in its history" {
-  with_server(() => {
-    expect_session(dropping_reported_points)
+  with_files(dropped_data, () => {
     expect_session("""
       > HISTORY R 2
       OK count=2
@@ -898,10 +916,8 @@ test "a dropped point's versions stay in its history" {
 }
 
 test "a dropped point comes back as it was, so two recounts can't undo a crew's work" {
-  with_server(() => {
-    expect_session(dropping_reported_points)
+  with_files(dropped_data, () => {
     restart(:power_cut)
-    close("ann")
     expect_session("""
       > RECOUNT R 1 2
       OK unsampled=1 resample=-
@@ -1296,8 +1312,11 @@ test "a light sample in old data can be corrected, but not brought back" {
   })
 }
 
+// This is old_data after a later build took rose down to one point.
+const dropped_light_data = embed "../test/dropped-light-data/"
+
 test "a light sample in old data is still valid after it's dropped and comes back" {
-  with_old_data(() => expect_session("""
+  with_files(dropped_light_data, () => expect_session("""
     > RECOUNT R 2 1
     COMPLETE {results}
     > RECOUNT R 1 2
@@ -1316,19 +1335,30 @@ const corrected_data = embed "../test/corrected-data/"
 
 test "a survey that an earlier build corrected can be recounted, and keeps its rows and history" {
   with_files(corrected_data, () => {
-    expect_session("> RECOUNT R 2 1\nCOMPLETE {results}")
+    one_lost = "depth_mm=1500.0 water_mm=474.5 density_kg_m3=316 valid=1 lost=1"
+    expect_session("""
+      > RECOUNT R 2 1
+      ERR sampled
+      > CORRECT R 2 2 LOST
+      COMPLETE {one_lost}
+      > RECOUNT R 2 1
+      COMPLETE {results}
+      """)
+
     restart(:power_cut)
     close("ann")
     expect_session("""
       > FINISHED 0
-      OK count=3
-      number=1 course=rose date=2027-01-07 depth_mm=1500.0 water_mm=474.5 density_kg_m3=316 valid=1 lost=1
+      OK count=4
+      number=1 course=rose date=2027-01-07 {one_lost}
       number=2 course=rose date=2027-01-07 {rose_results} replaces=1
-      number=3 course=rose date=2027-01-07 {results} replaces=2
+      number=3 course=rose date=2027-01-07 {one_lost} replaces=2
+      number=4 course=rose date=2027-01-07 {results} replaces=3
       > HISTORY R 2
-      OK count=2
+      OK count=3
       point=2 version=1 state=lost
       point=2 version=2 state=valid depth_mm=1600 core_mm=1510 weight_g=2830 tare_g=2250 area_mm2=1117 water_mm=519.2 density_kg_m3=325
+      point=2 version=3 state=lost
       """)
   })
 }
@@ -1592,5 +1622,19 @@ test "when two crews recount a survey at once, one number stands and the other c
     replies = tasks.map([2, 3], to => send("crew {to}", "RECOUNT rose 2027-01-07 12 {to}")).sorted()
     expect replies[0].starts_with("ERR conflict ")
     expect replies[1] == send("office", "STATUS rose 2027-01-07")
+  }))
+}
+
+test "when one crew samples a point as another drops it, just one of them is accepted" {
+  with_server(() => simulate(only: [], () => {
+    _ = send("lead", "OPEN rose 2027-01-07 2")
+    (sampled, recounted) = tasks.all(
+      () => without_advice(send("ann", "SAMPLE rose 2027-01-07 2 1500 1420 2780 2250 1117")),
+      () => without_advice(send("bo", "RECOUNT rose 2027-01-07 2 1")),
+    )
+
+    left = "OK unsampled=1 resample=-"
+    expect (sampled == "{left} point_water_mm=474.5" and recounted == "ERR sampled")
+      or (sampled == "ERR point" and recounted == left)
   }))
 }

@@ -15,6 +15,7 @@ pub table Rejection | advice: Str {
   version           | "give the version to replace, which POINTS shows, and which is 1 or more"
   stale             | "that point has changed since, so read it back before you correct it"
   conflict          | "that survey has a different number of points, or has had that recount"
+  sampled           | "that would drop valid samples or resample requests, so mark those points lost first"
   overlong          | "the core is longer than the snow is deep"
   underweight       | "the weight is less than the tare"
   overweight        | "that's more water than the snow is deep"

@@ -519,7 +519,7 @@ spec fn State.accepts(self, report: Report) -> Bool {
     :recount(from, to) => match @recounts.row((report.id, from, to)) {
       some(number) =>
         found.points.size == to and (from == to or number == @recounts.count_in(:under(report.id)))
-      none => found.points.size == from
+      none => found.points.size == from and found.allows_recount(to)
     }
   }
 }

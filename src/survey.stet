@@ -51,7 +51,8 @@ pub type Survey {
   pub readonly points: List<Point>,
 
   // The points that recounts have dropped, numbered on from the others. They count for nothing, and
-  // are kept so that no report is lost.
+  // are kept so that no report is lost. Only an earlier build could drop one that's valid or
+  // waiting for a resample.
   pub readonly dropped: List<Point> = [],
 } where 1 <= points.size and points.size + dropped.size <= max_points
   // **Short cores.** No survey holds a core that's under 90% of its depth, so none can be averaged.
@@ -84,13 +85,23 @@ pub fn Survey.kept_point(self, number: PointNumber) -> Point {
 }
 
 // A dropped point comes back as it was, since only a correction may replace what a crew reported.
-pub fn Survey.recount(edit self, count: PointCount) {
-  claim @is_recount_of(old self, count)
+pub fn Survey.recount(edit self, count: PointCount) fails Rejection {
+  claim succeeds == (old self).allows_recount(count)
+  claim if succeeds { @is_recount_of(old self, count) }
+  claim if fails { self == old self }
+
+  for index in count..@points.size {
+    if @points[index] is :valid(_) | :needs_resample { fail Rejection.sampled }
+  }
 
   var points = @points + @dropped
   points.grow_to(count, :unsampled)
   dropped = points.split_off(count)
   self = Survey { points, dropped }
+}
+
+pub spec fn Survey.allows_recount(self, count: Int) -> Bool {
+  every index, point in @points { index < count or point is :unsampled | :lost }
 }
 
 pub spec fn Survey.is_recount_of(self, before: Survey, count: Int) -> Bool {

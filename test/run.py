@@ -119,24 +119,31 @@ def check_corrections(office, old_rows):
 
 
 def drop_points(client):
-    """Takes the largest course down to one point, a point at a time."""
+    """Takes the largest course down to one point, by marking each other one lost and dropping it."""
     for count in range(999, 0, -1):
-        reply = client.send(f"RECOUNT {LARGEST_COURSE} {DATE} {count + 1} {count}")
+        recount = f"RECOUNT {LARGEST_COURSE} {DATE} {count + 1} {count}"
+        assert client.send(recount).startswith("ERR sampled ")
+        client.send(f"CORRECT {LARGEST_COURSE} {DATE} {count + 1} 2 LOST")
+        reply = client.send(recount)
         assert reply.startswith("COMPLETE ") and reply.endswith(f" valid={count} lost=0"), reply
 
 
 def check_recounts(office, old_rows, old_points):
     rows = office.pull_all()
     assert rows[: len(old_rows)] == old_rows
-    assert [row.split()[6] for row in rows[len(old_rows) :]] == [
-        f"valid={count}" for count in range(999, 0, -1)
+    assert [row.split()[6:8] for row in rows[len(old_rows) :]] == [
+        [f"valid={count}", f"lost={lost}"] for count in range(999, 0, -1) for lost in (1, 0)
     ]
+    lost_points = [f"point={point} version=3 state=lost" for point in range(2, 1001)]
     assert office.list_rows(f"POINTS {LARGEST_COURSE} {DATE}") == old_points[:1]
-    assert office.list_rows(f"HISTORY {LARGEST_COURSE} {DATE} 1000")[1:] == old_points[-1:]
+    assert office.list_rows(f"HISTORY {LARGEST_COURSE} {DATE} 1000")[1:] == [
+        old_points[-1],
+        lost_points[-1],
+    ]
 
-    assert office.send(f"RECOUNT {LARGEST_COURSE} {DATE} 1 1000").endswith(" valid=1000 lost=0")
+    assert office.send(f"RECOUNT {LARGEST_COURSE} {DATE} 1 1000").endswith(" valid=1 lost=999")
     assert office.send(f"RECOUNT {LARGEST_COURSE} {DATE} 1000 999").startswith("ERR conflict ")
-    assert office.list_rows(f"POINTS {LARGEST_COURSE} {DATE}") == old_points
+    assert office.list_rows(f"POINTS {LARGEST_COURSE} {DATE}") == old_points[:1] + lost_points
 
 
 def fill_with_crews():

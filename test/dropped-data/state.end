@@ -1,0 +1,2 @@
+
+3986881645 2693 10 2 2062
