@@ -1018,6 +1018,48 @@ test "each recount that changes the number is logged once, before its row" {
   })
 }
 
+// ## Cutter areas
+
+const mistyped_area = """
+  > OPEN A 2
+  OK unsampled=1,2 resample=-
+  > SAMPLE A 1 1500 1420 2780 2250 1117
+  OK unsampled=2 resample=- point_water_mm=474.5
+  > SAMPLE A 2 1600 1510 2830 2250 11170
+  ERR area
+  > STATUS A
+  OK unsampled=2 resample=-
+  > SAMPLE A 2 1600 1510 2250 2250 11170
+  ERR area
+  > SAMPLE A 2 1600 1601 2830 2250 11170
+  ERR overlong
+  > SAMPLE A 1 1600 1510 2830 2250 11170
+  ERR settled
+  > SAMPLE A 2 1600 1300 2700 2250 11170
+  RESAMPLE point=2 min_core_mm=1440
+  > SAMPLE A 2 1600 1300 2700 2250 100001
+  ERR area
+  > SAMPLE A 2 1600 1510 2830 2250 1117
+  COMPLETE depth_mm=1550.0 water_mm=496.9 density_kg_m3=321 valid=2 lost=0 point_water_mm=519.2
+  """
+
+const largest_area = """
+  > CORRECT A 2 1 1600 1510 7250 2250 10001
+  ERR area
+  > CORRECT A 2 1 1600 1510 7250 2250 10000
+  COMPLETE depth_mm=1550.0 water_mm=487.3 density_kg_m3=314 valid=2 lost=0 point_water_mm=500.0
+  > CORRECT A 2 1 1600 1510 2830 2250 11170
+  ERR stale
+  """
+
+test "a mistyped area is refused while the crew is at the point, and so is a correction to one" {
+  with_server(() => {
+    for session in [recounts_over_work, recounts_over_lost_points, mistyped_area, largest_area] {
+      expect_session(session)
+    }
+  })
+}
+
 // ## Failures
 
 const last_sample = "SAMPLE rose 2027-01-07 1 1500 1420 2780 2250 1117"
@@ -1361,6 +1403,33 @@ test "a survey that an earlier build corrected can be recounted, and keeps its r
       point=2 version=3 state=lost
       """)
   })
+}
+
+// The last build with no check of either typo wrote these. It took rose from three points to one,
+// which dropped a resample request and a valid sample, and finished alta with 11170 for an area.
+const mistyped_data = embed "../test/mistyped-data/"
+
+const after_saved_typos = """
+  > FINISHED 0
+  OK count=2
+  number=1 course=rose date=2027-01-07 depth_mm=1500.0 water_mm=474.5 density_kg_m3=316 valid=1 lost=0
+  number=2 course=alta date=2027-01-07 depth_mm=1550.0 water_mm=263.2 density_kg_m3=170 valid=2 lost=0
+  > RECOUNT R 3 1
+  COMPLETE depth_mm=1500.0 water_mm=474.5 density_kg_m3=316 valid=1 lost=0
+  > RECOUNT R 1 3
+  OK unsampled=- resample=2
+  > RECOUNT R 3 2
+  ERR sampled
+  > SAMPLE A 2 1600 1510 2830 2250 11170
+  COMPLETE depth_mm=1550.0 water_mm=263.2 density_kg_m3=170 valid=2 lost=0 point_water_mm=51.9
+  > CORRECT A 2 1 1600 1510 2830 2250 1117
+  COMPLETE depth_mm=1550.0 water_mm=496.9 density_kg_m3=321 valid=2 lost=0 point_water_mm=519.2
+  > CORRECT A 2 2 1600 1510 2830 2250 11170
+  ERR area
+  """
+
+test "a saved recount and a saved area stand, and can be sent again, but not made again" {
+  with_files(mistyped_data, () => expect_session(after_saved_typos))
 }
 
 // ## Against the model
