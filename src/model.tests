@@ -104,7 +104,7 @@ fn Model.report(edit self, visit: Visit, point: Int, sent: Version) -> Text? {
   if @current(visit, point) == sent { return none }
   if @versions_of(visit, point).has(sent) { return "ERR stale" }
   if @is_settled(visit, point) { return "ERR settled" }
-  if sent is :valid(core) and is_light(core) { return "ERR light" }
+  if sent is :valid(core) and implausibility(core) is some(error) { return error }
   @add_version(visit, point, sent)
   none
 }
@@ -124,7 +124,7 @@ fn Model.correct(edit self, visit: Visit, point: Int, version: Int, core: Core?)
     if version != latest { return "ERR stale" }
     if sent is :valid(numbers) {
       if impossibility(numbers) is some(error) { return error }
-      if is_light(numbers) { return "ERR light" }
+      if implausibility(numbers) is some(error) { return error }
     }
 
     @add_version(visit, point, sent)
@@ -187,6 +187,13 @@ fn impossibility(core: Core) -> Text? {
   if is_short(core) { return none }
   if core.grams < 0 { return "ERR underweight" }
   if core.grams * 1_000 > core.depth * core.area { return "ERR overweight" }
+  none
+}
+
+// These are only asked of a sample that would be a point's next version.
+fn implausibility(core: Core) -> Text? {
+  if core.area > 10_000 { return "ERR area" }
+  if is_light(core) { return "ERR light" }
   none
 }
 
@@ -303,7 +310,7 @@ pub fn Model.random_change(self) -> Step {
     length: [899, 900, 900][Sim.below(3)],
     grams: [0, 300, 300, 301, 400][Sim.below(5)],
     tare: 2_250,
-    area: 1_117,
+    area: if Sim.below(8) == 0 { 11_170 } else { 1_117 },
   }
 
   match Sim.below(8) {
@@ -322,11 +329,11 @@ pub fn Model.random_change_or_recount(self) -> Step {
   :recount(visit, from, [1, 1, 2, 2, 3, 4][Sim.below(6)])
 }
 
-// Most are near 90%, some are near 20 kg/m3, and a few are impossible. With an area of 4,000, an
-// odd weight gives a half.
+// Most are near 90%, some are near 20 kg/m3 or the largest area, and a few are impossible. With an
+// area of 4,000, an odd weight gives a half.
 fn random_core() -> Core {
   depth = [0, 10, 299, 300, 999, 1_000, 1_001, 2_345][Sim.below(8)]
-  area = [1_117, 3_000, 4_000][Sim.below(3)]
+  area = [1_117, 1_117, 3_000, 4_000, 4_000, 10_000, 10_001, 100_000][Sim.below(8)]
   Core {
     depth,
     length: max(depth * 9 / 10 - 1 + Sim.below(4), 0),

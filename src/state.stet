@@ -93,6 +93,7 @@ pub State is saved_state.Stored {
       proved require if before.histories_are_whole() { after.histories_are_whole() }
       proved require after.keeps_versions_of(before)
       proved require after.adds_no_light_sample_to(before)
+      proved require after.adds_no_wide_sample_to(before)
       proved require after.drops_no_work_of(before)
     }
   }
@@ -213,6 +214,16 @@ spec fn State.point_at(self, id: SurveyId, number: PointNumber) -> Point? {
 spec fn State.adds_no_light_sample_to(self, before: State) -> Bool {
   every id: SurveyId, number: PointNumber {
     if @point_at(id, number) is some(:valid(kept)) and not kept.measured.are_dense_enough() {
+      before.point_at(id, number) == @point_at(id, number)
+    }
+  }
+}
+
+// **Cutter areas.** No point becomes valid with an area over 10,000 mm2. Saved data may hold one
+// too.
+spec fn State.adds_no_wide_sample_to(self, before: State) -> Bool {
+  every id: SurveyId, number: PointNumber {
+    if @point_at(id, number) is some(:valid(kept)) and kept.measured.cutter_area > 10_000 {
       before.point_at(id, number) == @point_at(id, number)
     }
   }

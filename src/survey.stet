@@ -145,6 +145,11 @@ pub fn Survey.sample(
     used.water() >= measured.depth / 5
   }
 
+  // Nor does one make light of its core: each gram counts for at least a tenth of a millimetre.
+  claim if succeeds and result is :valid(used) and self != old self {
+    used.water() >= measured.weight - measured.tare
+  }
+
   verdict = judge(measured)
   @set(number, verdict.point(), replaced)
   verdict
