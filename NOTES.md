@@ -24,16 +24,18 @@ None.
 11. `STATUS`, `POINTS` and the office's last row always go by the same number of points, even after
     a crash.
 12. No new recount drops a valid sample, or a point that's waiting for a resample.
+13. No new sample with an area over 10,000 mm2 is averaged.
 
 ## Other rules
 - A core of exactly 90% is valid.
-- Four kinds of reading are refused, with nothing recorded: a core longer than the snow is deep (with
-  no tolerance), a weight under the tare, more water than the snow is deep, and deep snow that's too
-  light (rule 7). A short core's weights aren't checked.
-- `ERR light` is the last check of a sample, and only for one that would become a point's next
-  version. Nothing is recorded or logged, so it's the answer on a full disk too.
-- A light sample that's already in the saved data stays valid, is averaged, and can be sent again,
-  until it's corrected. After that, not even `CORRECT` can bring it back.
+- Five kinds of reading are refused, with nothing recorded: a core longer than the snow is deep (with
+  no tolerance), a weight under the tare, more water than the snow is deep, too large an area
+  (rule 13), and deep snow that's too light (rule 7). None applies to a short core.
+- Rule 13's `ERR area` and then `ERR light` are the last checks of a sample, and only for one that
+  would become a point's next version. Nothing is recorded or logged, so they're the answer on a full
+  disk too. An area of 0 or over 100,000 gets `ERR area` as the line is read, even with a short core.
+- A light sample or too large an area that's already in the saved data stays valid, is averaged, and
+  can be sent again, until it's corrected. After that, not even `CORRECT` can bring it back.
 - In data from before corrections, each valid or lost point is at version 1.
 - Bare ground (no depth, no core, and a weight equal to the tare) is a valid point, and counts as
   zero in the averages.
@@ -43,7 +45,7 @@ None.
 - A course's water equivalent is the mean of the points' rounded values, which are the ones that
   the crew was told. Its averages and its density also round halves up.
 - At a valid point, `SAMPLE` accepts only the very same numbers. Those of a replaced version get
-  `ERR stale`. Anything else, even a short core, gets `ERR settled` and not a resample request.
+  `ERR stale`. Any others that are possible get `ERR settled`, and so does a short core.
 - A reopened point that once was lost can be marked lost again only by `CORRECT`, since a `LOST`
   there may be a late repeat. The same goes for a resample with the very numbers of an old version.
 - A short core makes a version only by `CORRECT`, and only at a valid or lost point.

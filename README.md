@@ -62,7 +62,7 @@ A *survey* is one course on one date, and any number of crews may report to it.
 
 A course's name is up to 64 of `a-z`, `0-9` and `-`, and it has up to 1,000 points, numbered from 1.
 Lengths are whole millimetres (up to 100,000), weights are whole grams (up to 1,000,000), and an
-area is whole square millimetres (up to 100,000, and a Federal sampler's is 1117).
+area is whole square millimetres (up to 10,000, and a Federal sampler's is 1117).
 
 | Reply | What it means |
 |-|-|
@@ -77,6 +77,11 @@ and tare, and send the right ones. That density is the weight less the tare, ove
 core's length) times the area, with no rounding, and exactly 20 is accepted. Under 300 mm there's no
 floor, since a dusting may be too light for the scale, so a tare that's typed twice there is averaged
 as no water. A short core gets `RESAMPLE` whatever it weighs.
+
+A sample with an area over 10,000 mm2 gets `ERR area`, just before that check. **A wrong area within
+the limit may go unnoticed,** and is then averaged, so check `point_water_mm` in the reply. A short
+core gets `RESAMPLE` with any area from 1 to 100,000. A sample that an earlier build saved with an
+area over the limit stays valid, and can be sent again, until it's corrected.
 
 A report is on disk before it's acknowledged. If you get `ERR down` or no reply, send the same line
 again, which is always safe. Any other error means that the line changed nothing. The server closes
@@ -128,8 +133,8 @@ A survey's progress and results go by the points that it has now, and not by tho
 
 **Samples and results**
 - No survey holds a core that's under 90% of its depth.
-- No new sample is valid if it's 300 mm deep or more and under 20 kg/m3. One that's already in the
-  saved data is still averaged, until it's corrected.
+- No new sample is valid if it's 300 mm deep or more and under 20 kg/m3, or if its area is over
+  10,000 mm2. One that's already in the saved data is still averaged, until it's corrected.
 - A survey is complete exactly when no point is unsampled or waiting for a resample. Until then, its
   `unsampled` and `resample` lists have just the points in those states, once each and in order.
 - A point's water equivalent is its grams over its cutter's area, to the nearest tenth of a
@@ -150,9 +155,10 @@ A survey's progress and results go by the points that it has now, and not by tho
 - A point that's unsampled or waiting for a resample accepts any short core. It accepts `LOST` unless
   it has been lost before. It accepts any other `SAMPLE`, unless:
   - the core is longer than the depth, the weight is under the tare, or there's more water than snow,
+  - the area is over 10,000 mm2,
   - the snow is 300 mm deep or more and under 20 kg/m3, or
   - the point has held those very numbers before.
-- A valid point accepts a `SAMPLE` with the very same numbers, however light, and no other.
+- A valid point accepts a `SAMPLE` with the very same numbers, whatever they are, and no other.
 - `CORRECT` is accepted just when cases 2 and 4 under Corrections say, and the point then holds what
   was sent.
 - `RECOUNT` is accepted just when cases 1 and 5 under Recounts say, and the survey then has the new
@@ -200,5 +206,6 @@ notice that a data file has been cut short.
 - That acknowledged reports survive a crash, a power failure or a bad disk, that a correction or a
   recount is saved together with its row, and that a report can be sent again after one, or while
   the disk is full.
-- That an earlier build's files open, even with a light sample in them, and keep their rows.
+- That an earlier build's files open and keep their rows, even with a sample or a recount in them that
+  would now be refused.
 - The limits on a line's length, on silence, on slow lines and on the number of connections.

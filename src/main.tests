@@ -1060,6 +1060,19 @@ test "a mistyped area is refused while the crew is at the point, and so is a cor
   })
 }
 
+test "ERR area gives the limit, and a sample that gets it isn't logged" {
+  with_server(() => {
+    _ = send("ann", "OPEN rose 2027-01-07 1")
+    since = checkpoint()
+    for area in [0, 10_001, 100_001] {
+      expect send("ann", "SAMPLE rose 2027-01-07 1 1600 1510 2830 2250 {area}")
+        == "ERR area a cutter's area is 1 to 10000 whole square millimetres"
+    }
+
+    expect since.log_lines().is_empty()
+  })
+}
+
 // ## Failures
 
 const last_sample = "SAMPLE rose 2027-01-07 1 1500 1420 2780 2250 1117"

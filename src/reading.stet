@@ -24,6 +24,9 @@ const tenths_per_gram = 10_000
 const min_density = 20
 const min_depth_for_density = 300
 
+// No tube's cutter is larger than this. SquareMillimetres allows more, which saved data may hold.
+const max_cutter_area = 10_000
+
 // The numbers as the crew sent them. `weight` is the tube with its core, and `tare` is the tube.
 pub data Measurements {
   depth: Millimetres,
@@ -74,6 +77,9 @@ pub fn Reading.new(measured: Measurements) -> Reading fails Rejection {
   if water_volume > measured.depth * measured.cutter_area { fail Rejection.overweight }
   Reading { measured }
 }
+
+// Whether its area is too large for a cutter, as when a digit is added.
+pub fn Reading.is_wide(self) -> Bool { @measured.cutter_area > max_cutter_area }
 
 // Whether it weighs too little for its depth, as when the tare is typed twice.
 pub fn Reading.is_light(self) -> Bool {

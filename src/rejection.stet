@@ -8,7 +8,7 @@ pub table Rejection | advice: Str {
   point             | "that survey has no such point"
   length            | "a depth or a core is 0 to 100000 whole millimetres"
   weight            | "a weight or a tare is 0 to 1000000 whole grams"
-  area              | "a cutter's area is 1 to 100000 whole square millimetres"
+  area              | "a cutter's area is 1 to 10000 whole square millimetres"
   cursor            | "give 0, or the number of a finished course"
   missing           | "that survey hasn't been opened"
   settled           | "that point already has a valid sample, or is lost"

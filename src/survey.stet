@@ -189,7 +189,7 @@ pub fn Survey.correct(
 }
 
 // Setting a point to what it already is succeeds, so that a report can be sent twice. That goes for
-// a light sample too, which saved data may hold.
+// a light or wide sample too, which saved data may hold.
 fn Survey.set(edit self, number: PointNumber, point: Point, replaced: [Point]) fails Rejection {
   proved require if point is :valid(kept) { not kept.measured.is_short() }
 
@@ -207,7 +207,11 @@ fn Survey.replace(edit self, number: PointNumber, point: Point) fails Rejection 
   proved require number <= @points.size
   proved require if point is :valid(kept) { not kept.measured.is_short() }
 
-  if point is :valid(kept) and kept.is_light() { fail Rejection.light }
+  if point is :valid(kept) {
+    if kept.is_wide() { fail Rejection.area }
+    if kept.is_light() { fail Rejection.light }
+  }
+
   @points[number - 1] = point
 }
 
@@ -219,9 +223,11 @@ pub spec fn Survey.allows_lost(self, number: Int, replaced: [Point]) -> Bool {
   }
 }
 
-// A new sample may be any short core, or any other that's possible and dense enough.
+// A new sample may be any short core, or any other that's possible, from a real cutter, and dense
+// enough.
 spec fn is_usable(measured: Measurements) -> Bool {
-  measured.is_short() or (measured.are_possible() and measured.are_dense_enough())
+  measured.is_short()
+    or (measured.are_possible() and measured.cutter_area <= 10_000 and measured.are_dense_enough())
 }
 
 pub spec fn Survey.allows_sample(

@@ -66,6 +66,8 @@ def run_crew(crew):
         reply = client.send(f"{sample} 89999 5 0 10000")
         assert reply == f"RESAMPLE point={point} min_core_mm=90000", reply
         reply = client.send(f"{sample} 90000 199999 0 100000")
+        assert reply.startswith("ERR area "), reply
+        reply = client.send(f"{sample} 90000 19999 0 10000")
         assert reply.startswith("ERR light "), reply
         reply = client.send(f"{sample} 90000 1000000 0 10000")
         assert reply.endswith(" point_water_mm=100000.0"), reply
