@@ -1118,6 +1118,36 @@ test "a saved sample that's sent again is acknowledged, even if the disk has fil
   })
 }
 
+test "a saved sample isn't called unrecorded after a restart on a disk that's still full" {
+  with_server(() => {
+    _ = send("ann", "OPEN rose 2027-01-07 1")
+    _ = send("ann", last_sample)
+    set_disk_fault(:full)
+    expect_session("> OPEN A 1\nERR full")
+
+    restart(each(Restart.stop, :crash))
+    close("ann")
+    for (repeat, reply) in [
+      (last_sample, completed),
+      ("OPEN rose 2027-01-07 1", "COMPLETE {results}"),
+      ("RECOUNT rose 2027-01-07 1 1", "COMPLETE {results}"),
+      ("CORRECT rose 2027-01-07 1 1 1500 1420 2780 2250 1117", completed),
+    ] {
+      seen = without_advice(send("ann", repeat))
+      expect seen == reply or seen == "ERR down"
+    }
+
+    expect_session("""
+      > OPEN R 5
+      ERR conflict
+      > LOST R 1
+      ERR settled
+      > OPEN A 1
+      ERR full
+      """)
+  })
+}
+
 test "the office doesn't see a course until it's on disk, and a shutdown waits for it" {
   with_server(() => {
     _ = send("ann", "OPEN rose 2027-01-07 1")

@@ -1,6 +1,6 @@
 #!/usr/bin/env python3
 """Runs the built server on real sockets: many crews at once, the largest course, a long history,
-many recounts, a kill, too many connections and a stop.
+many recounts, a kill, too many connections, a stop and a restart on a full disk.
 
 The test runner sets PROGRAM and PORT, and starts this in an empty folder.
 """
@@ -21,6 +21,10 @@ FEW_FILES = 128  # The server takes only as many connections as it has files for
 
 def allow_few_files():
     resource.setrlimit(resource.RLIMIT_NOFILE, (FEW_FILES, FEW_FILES))
+
+
+def allow_no_writes(pid=0):
+    resource.prlimit(pid, resource.RLIMIT_FSIZE, (0, 0))
 
 
 def start_server(set_limits=None):
@@ -179,6 +183,16 @@ def check_busy():
     assert reply == "OK unsampled=1 resample=-", reply
 
 
+def check_full_disk():
+    client = Client()
+    repeat = f"SAMPLE {LARGEST_COURSE} {DATE} 1 100000 90000 500000 0 10000"
+    status = client.send(f"STATUS {LARGEST_COURSE} {DATE}")
+    reply = client.send(repeat)
+    assert reply == f"{status} point_water_mm=50000.0" or reply.startswith("ERR down "), reply
+    assert client.send(f"OPEN {LARGEST_COURSE} {DATE} 5").startswith("ERR conflict ")
+    assert client.send(f"OPEN alta {DATE} 1").startswith("ERR full ")
+
+
 server = start_server()
 try:
     with ThreadPoolExecutor(CREWS) as pool:
@@ -218,5 +232,14 @@ try:
 
     server.terminate()
     assert server.wait(30) == 0, "the server didn't stop cleanly"
+
+    server = start_server()
+    assert Client().send(f"OPEN utah {DATE} 1").startswith("OK ")
+    allow_no_writes(server.pid)
+    assert Client().send(f"OPEN alta {DATE} 1").startswith("ERR full ")
+    server.kill()
+    server.wait()
+    server = start_server(allow_no_writes)
+    check_full_disk()
 finally:
     server.kill()
