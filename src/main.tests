@@ -1213,6 +1213,25 @@ test "whatever fails, a sample that's acknowledged at its second try is kept" {
   })
 }
 
+// After a kill, the server may read back a sample that was never synced.
+test "a sample that's acknowledged after a restart on a full disk survives a power failure" {
+  with_server(() => {
+    _ = send("ann", "OPEN rose 2027-01-07 1")
+    set_disk_fault(each(scenarios.DiskFault.error, :slow(1s)))
+    first = write_bytes("ann", "{last_sample}\n", 100ms).bytes()
+    kill()
+    set_disk_fault(:full)
+    start([])
+    second = send("ann again", last_sample)
+
+    power_loss()
+    set_disk_fault(:ok)
+    start([])
+    expect not first.starts_with("COMPLETE ")
+    if second == completed { expect send("office", "FINISHED 0") == listed }
+  })
+}
+
 // The three reports wait in line, so a fault can come before, during or after each one's save.
 test "whatever fails while three crews report at once, each acknowledged report is kept" {
   with_server(() => {
@@ -1548,6 +1567,44 @@ test "on a full disk, only a report that has something new to save is refused" {
       expect take_step("ann", step) == if with_room == expected { reply } else { "ERR full" }
     }
   }))
+}
+
+// Makes random changes and fills the disk. Then it sends each acknowledged line again, and some new
+// ones. If `may_be_unsure`, ERR down will do in place of an acknowledgment.
+fn expect_only_new_reports_are_full(may_be_unsure: Bool, fill_disk: fn()) {
+  var expected = Model()
+  acknowledged = make_changes(edit expected, 8, now => now.random_change_or_recount())
+  fill_disk()
+
+  for step in acknowledged + List.filled_by(6, _ => expected.random_change_or_recount()) {
+    var with_room = copy expected
+    reply = with_room.handle(step)
+    seen = take_step("ann", step)
+    if with_room != expected {
+      expect seen == "ERR full" and not acknowledged.has(step)
+    } else if may_be_unsure and not reply.starts_with("ERR ") {
+      expect seen == reply or seen == "ERR down"
+    } else {
+      expect seen == reply
+    }
+  }
+}
+
+test "after any restart on a full disk, only a report with something new to save gets ERR full" {
+  with_server(() => simulate(only: [], () => expect_only_new_reports_are_full(true, () => {
+    set_disk_fault(:full)
+    if Sim.below(2) == 0 { expect_session("> OPEN utah 2027-01-07 1\nERR full") }
+    for _ in 0..1 + Sim.below(2) { restart(Restart.all[Sim.below(3)]) }
+    close("ann")
+  })))
+}
+
+// The store then turns every change away, as it does if it has no room at startup.
+test "if the disk is too full to undo a failed write, what's saved is still acknowledged" {
+  with_server(() => simulate(only: [], () => expect_only_new_reports_are_full(false, () => {
+    scenarios.main_host().edit_disk(disk => { disk.max_file_size = 0 })
+    expect_session("> OPEN utah 2027-01-07 1\nERR down")
+  })))
 }
 
 test "on a full disk, a correction is refused and not logged, unless it's a repeat" {
