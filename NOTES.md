@@ -25,6 +25,7 @@ None.
     a crash.
 12. No new recount drops a valid sample, or a point that's waiting for a resample.
 13. No new sample with an area over 10,000 mm2 is averaged.
+14. An acknowledged report never gets `ERR full` when it's sent again.
 
 ## Other rules
 - A core of exactly 90% is valid.
@@ -66,7 +67,8 @@ None.
 - A repeated report gets the survey's progress as it is now, which may differ from its first reply.
 - A survey's date is whatever the crew sends, and isn't compared with the clock.
 - Surveys are never removed. When memory or the disk is full, a report that needs room gets
-  `ERR full`, even a short core. Queries go on, and so do repeats of what's already saved.
+  `ERR full`, even a short core. Queries go on. A line that would change nothing gets the reply that it
+  would with room, except that `ERR down` may take an acknowledgment's place, as README.md says.
 - When the server has all the connections that it can take, a newcomer may take the place of one
   that hasn't yet sent a line. A crew that's between requests keeps its place.
 - There's no sign-in and no encryption, since the server runs on the district's own network. Anyone

@@ -89,6 +89,13 @@ the connection after `ERR unknown` (which a blank line gets too), `ERR long` (a 
 bytes), `ERR busy` (too many connections), 30 minutes of silence, or a line that takes over a minute
 to arrive.
 
+When the disk is full, only a report that has something new to save gets `ERR full`. A repeat or a
+refusal gets the reply that it would with room, with one exception. If the disk was full at startup,
+or filled before the server had acknowledged any report since then, it may not be sure that the data
+it read is safe from a power failure. A line that it would acknowledge then gets `ERR down`. `STATUS`
+and `POINTS` still show what the server has, so check there before going back to a point, and send
+the line again once there's room.
+
 ## Corrections
 A point is at version 0 until its first valid sample or mark of lost, which is version 1, and each
 later change adds one. Its state is `unsampled`, `resample`, `lost` or `valid`. Only a valid row has
@@ -170,8 +177,10 @@ A survey's progress and results go by the points that it has now, and not by tho
   answered with its own water equivalent, and its survey's progress.
 - An accepted report that's sent again changes nothing, whatever other reports came in between. If
   none did, it gets the same answer. Otherwise it may be refused, though it was saved the first time.
-- A report that leaves its survey as it was has nothing to save.
-- The one task that saves reports accepts each only after the store says that its save succeeded.
+- A report that leaves its survey as it was has nothing to save, and so an accepted one that's sent
+  again never has. That only a report with something to save gets `ERR full` is only tested.
+- The one task that saves reports accepts each only after the store says that its save succeeded, or
+  else if it changes nothing in data that's known to be on disk. Knowing that is only tested.
 
 **Versions**
 - A valid or lost point changes only by a `CORRECT` that names its current version.
@@ -205,7 +214,7 @@ notice that a data file has been cut short.
 - That concurrent crews' replies match some one-at-a-time order.
 - That acknowledged reports survive a crash, a power failure or a bad disk, that a correction or a
   recount is saved together with its row, and that a report can be sent again after one, or while
-  the disk is full.
+  the disk is full, even after a restart.
 - That an earlier build's files open and keep their rows, even with a sample or a recount in them that
   would now be refused.
 - The limits on a line's length, on silence, on slow lines and on the number of connections.

@@ -1213,22 +1213,25 @@ test "whatever fails, a sample that's acknowledged at its second try is kept" {
   })
 }
 
-// After a kill, the server may read back a sample that was never synced.
-test "a sample that's acknowledged after a restart on a full disk survives a power failure" {
+test "a sample that's read back but was never synced isn't acknowledged until there's room" {
   with_server(() => {
     _ = send("ann", "OPEN rose 2027-01-07 1")
-    set_disk_fault(each(scenarios.DiskFault.error, :slow(1s)))
-    first = write_bytes("ann", "{last_sample}\n", 100ms).bytes()
+
+    // The sample is written, but its sync fails, and so does every try at undoing it.
+    scenarios.main_host().edit_disk(disk => { disk.failing_changes = [1] + List.filled(100, 0) })
+    expect send("ann", last_sample).starts_with("ERR down ")
     kill()
+    scenarios.main_host().edit_disk(disk => disk.failing_changes.clear())
     set_disk_fault(:full)
     start([])
-    second = send("ann again", last_sample)
+    expect send("office", "FINISHED 0") == listed
+    expect send("ann again", last_sample).starts_with("ERR down ")
 
-    power_loss()
     set_disk_fault(:ok)
-    start([])
-    expect not first.starts_with("COMPLETE ")
-    if second == completed { expect send("office", "FINISHED 0") == listed }
+    wait(1m)
+    expect send("ann again", last_sample) == completed
+    restart(:power_cut)
+    expect send("office again", "FINISHED 0") == listed
   })
 }
 

@@ -19,12 +19,17 @@ pub shared port Reports = mailbox.Mailbox<Report, Answer>
 // Runs the owner until it's canceled.
 pub fn serve() {
   var logged_count = database.state().finished_count()
+
+  // What was read at startup may never have been synced. The store accepts no report until it is.
+  var is_synced = false
   mailbox.serve(Reports, report => {
     // Corrections, recounts and rows go by what's saved, and not by the answer, so a repeat isn't
     // logged again.
     old_version = corrected_version(report)
     old_count = recounted_size(report)
-    answer = handle(report)
+    answer = handle(report, is_synced)
+    if answer is :accepted(_) { is_synced = true }
+
     if corrected_version(report) is some((point, version)) and old_version != (point, version) {
       log_correction(report.id, point, version)
     }
@@ -54,20 +59,21 @@ pub fn submit(report: Report) -> Outcome fails Rejection {
   }
 }
 
-fn handle(report: Report) -> Answer {
-  // A report is acknowledged only once the store has saved it, and with the outcome of that save.
+fn handle(report: Report, is_synced: Bool) -> Answer {
+  // A report is acknowledged only once the store has saved it, or if it changes nothing in a state
+  // that's been synced, and with that outcome.
   claim if result is :accepted(acknowledged) {
-    any save(saved) returned outcome { saved == report and outcome == acknowledged }
+    (any save(saved) returned outcome { saved == report and outcome == acknowledged })
+      or (is_synced
+        and any State.outcome_if_unchanged(_, tried) returned outcome {
+          tried == report and outcome == acknowledged
+        })
   }
 
   // It's isolated so that a panic fails this report, and not every crew's.
-  outcome = tasks.isolated(() => save(report)) catch e {
+  outcome = tasks.isolated(() => save_or_recall(report, is_synced)) catch e {
     match e {
       Rejection(reason) => return :rejected(reason)
-      error.Error(failure) => {
-        logging.error("can't save a report", [("why", "{failure}")])
-        return :rejected(if failure.status == 507 { :full } else { :down })
-      }
       tasks.StopReport(stop) => {
         logging.error("a report was stopped", [("why", "{stop}")])
         return :rejected(:down)
@@ -76,6 +82,22 @@ fn handle(report: Report) -> Answer {
   }
 
   :accepted(outcome)
+}
+
+fn save_or_recall(report: Report, is_synced: Bool) -> Outcome fails Rejection {
+  save(report) catch error.Error(failure) {
+    if failure.status != 507 { fail log_unsaved(failure, :down) }
+
+    // A store with no room may turn a change away without running it, even one that needs none.
+    outcome = database.state().outcome_if_unchanged(report) else fail log_unsaved(failure, :full)
+    if not is_synced { fail log_unsaved(failure, :down) }
+    outcome
+  }
+}
+
+fn log_unsaved(failure: error.Error, reason: Rejection) -> Rejection {
+  logging.error("can't save a report", [("why", "{failure}")])
+  reason
 }
 
 fn save(report: Report) -> Outcome {

@@ -340,6 +340,23 @@ pub inline fn State.apply(edit self, report: Report) -> Outcome {
   outcome
 }
 
+// Answers a report without saving it, or returns none if it has something to save. It's inline for
+// state_proofs.stet too.
+pub inline fn State.outcome_if_unchanged(self, report: Report) -> Outcome? {
+  claim succeeds == @accepts(report)
+  claim if succeeds and result is some(outcome) {
+    @surveys.row(report.id) is some(saved)
+      and is_recorded(report.action, saved, saved)
+      and is_answered(report.action, saved, outcome)
+  }
+
+  var draft = copy self
+
+  // allow(lost-edit): it's a dry run.
+  outcome = draft.apply(report)
+  if draft.surveys.get(report.id) == @surveys.get(report.id) { outcome } else { none }
+}
+
 fn State.add_row(edit self, id: SurveyId, old_results: Summary?, results: Summary?) {
   claim if (old @entries).row(@finished.size()) is none {
     @adds_row(old self, id, old_results, results)

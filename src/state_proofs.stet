@@ -165,6 +165,9 @@ pub fn send_late(edit state: State, report: Report) {
   proved require state.has_taken(report)
   claim identical(state, old state)
 
+  // So on a full disk it's never found to have something to save, which is what gets ERR full.
+  claim if succeeds { (old state).outcome_if_unchanged(report) is not none }
+
   if report.action is :sample(number, _) | :mark_lost(number) {
     replaced = state.replaced_versions(report.id, number)
     prove every version: Size {
