@@ -1,5 +1,6 @@
 // These tests run the real main on a simulated network, disk and clock.
 import concurrency_check
+import net
 import sim
 import tasks
 import server/scenarios {
@@ -291,6 +292,40 @@ test "a line that's cut off by a lost connection isn't recorded" {
     _ = write_bytes("ann", "SAMPLE rose 2027-01-07 1 1500 1420 2780 2250 1117", 1s)
     close("ann")
     expect send("bo", "OPEN rose 2027-01-07 2") == "OK unsampled=1,2 resample=-"
+  })
+}
+
+// Sends a file on a new connection, closes its sending side, and reads until the server closes.
+// Returns the replies, without any advice.
+fn send_file(contents: [u8]) -> List<Text> {
+  :ok(socket) = Net.connect("127.0.0.1", scenarios.port) else panic("the server is listening")
+  expect Net.write(socket, contents) is :sent
+  Net.shutdown(socket)
+
+  var replies = List<u8>()
+  while Net.read(socket, edit replies, 4_096) is :ok(_) {}
+  replies.utf8_lossy().lines().map(reply => without_advice(reply))
+}
+
+const file_of_reports = """
+  OPEN rose 2027-01-07 2
+  SAMPLE rose 2027-01-07 1 1500 1420 2780 2250 1117
+  SAMPLE rose 2027-01-07 2 1600 1510 2830 2250 1117
+  """
+
+test "a file's last line is run if it ends, and otherwise gets ERR incomplete" {
+  with_server(() => {
+    earlier: List<Text> = [
+      "OK unsampled=1,2 resample=-",
+      "OK unsampled=2 resample=- point_water_mm=474.5",
+    ]
+    if each(false, true) {
+      expect send_file("{file_of_reports}\n")
+        == earlier + ["COMPLETE {rose_results} point_water_mm=519.2"]
+    } else {
+      expect send_file(file_of_reports) == earlier + ["ERR incomplete"]
+      expect send("bo", "STATUS rose 2027-01-07") == "OK unsampled=2 resample=-"
+    }
   })
 }
 
