@@ -1547,6 +1547,24 @@ test "one crew's replies are the model's" {
   }))
 }
 
+test "wherever a file is cut off, each line that it began gets one reply, and only whole ones run" {
+  with_server(() => simulate(only: [], () => {
+    ending = ["\n", "\r\n"][Sim.below(2)]
+    var expected = Model(), file = "", replies = List<Text>()
+    for step in [Step.open(visits[0], 3)] + List.filled_by(Sim.below(6), _ => random_step()) {
+      file.add("{step.line()}{ending}")
+      replies += expected.handle(step).lines().map(line => copy line)
+    }
+
+    // The cut is often at either end of the line.
+    last = "{random_step().line()}{ending}"
+    kept = [0, 1, last.size - 2, last.size - 1, Sim.below(last.size)][Sim.below(5)]
+    if kept > 0 { replies.push("ERR incomplete") }
+    expect send_file("{file}{last[..kept]}") == replies
+    for step in every_query() { expect take_step("ann", step) == expected.handle(step) }
+  }))
+}
+
 // Opens each survey with two points and changes them at random. Returns the steps that were
 // acknowledged.
 fn make_changes(edit expected: Model, count: Size, next_step: fn(Model) -> Step) -> List<Step> {
