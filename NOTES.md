@@ -69,6 +69,8 @@ None.
 - Surveys are never removed. When memory or the disk is full, a report that needs room gets
   `ERR full`, even a short core. Queries go on. A line that would change nothing gets the reply that it
   would with room, except that `ERR down` may take an acknowledgment's place, as README.md says.
+- `ERR incomplete` is for any bytes after a client's last newline, even a lone space or carriage
+  return, unless they're enough for `ERR long`. A line that takes over a minute gets no reply.
 - When the server has all the connections that it can take, a newcomer may take the place of one
   that hasn't yet sent a line. A crew that's between requests keeps its place.
 - There's no sign-in and no encryption, since the server runs on the district's own network. Anyone

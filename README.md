@@ -86,8 +86,13 @@ area over the limit stays valid, and can be sent again, until it's corrected.
 A report is on disk before it's acknowledged. If you get `ERR down` or no reply, send the same line
 again, which is always safe. Any other error means that the line changed nothing. The server closes
 the connection after `ERR unknown` (which a blank line gets too), `ERR long` (a line over 1,024
-bytes), `ERR busy` (too many connections), 30 minutes of silence, or a line that takes over a minute
-to arrive.
+bytes), `ERR incomplete`, `ERR busy` (too many connections), 30 minutes of silence, or a line that
+takes over a minute to arrive.
+
+**End every line with a newline, even the last, and read one reply for each before you close.** A
+last line with no newline may have been cut off, so it isn't run. A client that has closed only its
+sending side gets `ERR incomplete` for it, after the earlier lines' replies. One that closes without
+reading may have only some of its lines run, and can't tell which.
 
 When the disk is full, only a report that has something new to save gets `ERR full`. A repeat or a
 refusal gets the reply that it would with room, with one exception. If the disk was full at startup,
@@ -217,4 +222,5 @@ notice that a data file has been cut short.
   the disk is full, even after a restart.
 - That an earlier build's files open and keep their rows, even with a sample or a recount in them that
   would now be refused.
+- That a last line with no newline gets `ERR incomplete` and isn't run, wherever it's cut off.
 - The limits on a line's length, on silence, on slow lines and on the number of connections.

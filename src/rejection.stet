@@ -1,6 +1,7 @@
 // Why a request was refused. The client gets "ERR", the case's name and its advice.
 pub table Rejection | advice: Str {
   unknown           | "that isn't a command"
+  incomplete        | "the last line has no newline, so it wasn't run"
   arguments         | "that command takes a different number of arguments"
   course            | "a course's name is 1 to 64 of a-z, 0-9 and -"
   date              | "a date is written as 2027-01-31"

@@ -17,7 +17,13 @@ pub const options: listener.Options = listener.Options {
 pub fn handle_connection(edit connection: listener.Connection) {
   loop {
     connection.mark_idle()  // A shutdown doesn't wait for a connection that is between requests.
-    line = connection.read_line(max_line_size)
+    line = connection.read_line(max_line_size) catch :closed {
+      if connection.buffered_size() == 0 { fail listener.EndReason.closed }
+
+      // What's left may have been cut off, so it isn't run, but the client may still be reading.
+      return connection.send("{replies.of_rejection(:incomplete)}\n")
+    }
+
     reply = respond(line) catch reason {
       // The client may be speaking another protocol, so its later lines mustn't run as commands.
       if reason is :unknown { return connection.send("{replies.of_rejection(reason)}\n") }
