@@ -76,8 +76,11 @@ None.
 - There's no sign-in and no encryption, since the server runs on the district's own network. Anyone
   who can reach the port can report and pull, and so can mark points lost, take every connection or
   fill the memory.
-- The protocol doesn't detect a restore from a backup, after which numbers are given out again.
-  Whoever restores one has the office pull from 0.
+- The protocol doesn't detect a restore from a backup, which takes the data back to that moment, so
+  numbers are given out again. Whoever restores one has the crews send their later reports again, and
+  the office pull from 0.
+- Rule 5 relies on the data folder being left alone until the server has stopped cleanly. The server
+  doesn't enforce that.
 - Every `RESAMPLE` reply is logged, even to a repeat. A correction is logged only if it makes a
   version, a recount only if it changes the number, and a row only when it's added.
 - A crash may leave a line out of the log, even if the report is sent again. `FINISHED` is the record.

@@ -14,9 +14,45 @@ new rows to standard error. A crash may leave a line out of the log, so `FINISHE
 the record. There's no sign-in, so listen only on the district's own network. NOTES.md has the rules.
 
 If the folder is missing, the server starts with no data, so after the first run set `DATA_THERE=1`
-to have it refuse instead. After a restore from a backup, have the office pull again from 0, or it
-may miss courses without warning. An earlier build's data opens as it is. But once it holds a
-correction or a recount, a build that doesn't have that command refuses to start on it.
+to have it refuse instead. An earlier build's data opens as it is. But once it holds a correction or
+a recount, a build that doesn't have that command refuses to start on it.
+
+## Backing up and restoring
+**Never copy, move or replace the data folder unless the server has stopped cleanly,** which means
+that it exited with code 0. A running server may acknowledge reports into a folder that has been
+replaced, and those are gone after a restart. A copy of a running or killed server's folder may be
+incomplete, and the server may then start on it with reports missing and no warning.
+
+Run these steps in one shell, in the folder that holds `data` and `tmp`. They assume that the server
+was started there by step 3, which on the very first run goes without `DATA_THERE=1`.
+
+1. **Stop the server.** Go on only if this prints `stopped`. If the server was killed or has crashed,
+   start it by step 3, and then stop it again. If it can't start because its data is damaged or
+   missing, make sure that no server is running, and go on to restore.
+
+       kill "$server" && wait "$server" && echo stopped
+
+2. **To back up,** run this. Once it prints `saved`, copy backup.tar.gz to another machine, under a
+   name with the date, since the next backup replaces it.
+
+       (umask 077 && tar -czf backup.new -C data .) && sync &&
+         mv backup.new backup.tar.gz && sync && echo saved
+
+   **To restore,** put the backup here as backup.tar.gz, and run this instead. It prints `restored`,
+   and keeps the old folder as `replaced`, inside a new one whose name begins with `restore.`. If the
+   backup was cut short or damaged, it fails and leaves `data` alone.
+
+       aside=$(mktemp -d restore.XXXXXX) && mkdir "$aside/data" &&
+         tar -xzf backup.tar.gz -C "$aside/data" &&
+         { [ ! -e data ] || mv data "$aside/replaced"; } &&
+         mv "$aside/data" data && sync && echo restored
+
+3. **Start the server.** It prints `listening on` and its address when it's ready.
+
+       DATA_THERE=1 tmp/main --listen 127.0.0.1:7000 --data data & server=$!
+
+A restore loses every report that came after the backup, so have the crews send those again. Then
+have the office pull again from 0, or it may miss courses without warning.
 
 ## A session
 Connect with `nc 127.0.0.1 7000`, and type what follows each `>`.
@@ -222,5 +258,6 @@ notice that a data file has been cut short.
   the disk is full, even after a restart.
 - That an earlier build's files open and keep their rows, even with a sample or a recount in them that
   would now be refused.
+- The steps for a backup and a restore, which test/backup.py reads from this file and runs.
 - That a last line with no newline gets `ERR incomplete` and isn't run, wherever it's cut off.
 - The limits on a line's length, on silence, on slow lines and on the number of connections.
