@@ -61,7 +61,7 @@ None.
 - `ERR sampled` is the last check of a recount. A refused recount doesn't count as made, so the same
   line goes through once those points are lost.
 - A recount that's already in the saved data stands, whatever it dropped, and can be sent again while
-  it's the latest. A valid or waiting point that comes back from it can't be dropped again.
+  it's the latest. A valid or waiting point that comes back has to be marked lost to be dropped again.
 - `HISTORY` still lists a dropped point's versions (rule 5). If it has none, the reply is `ERR point`.
 - A `RECOUNT` with two equal numbers doesn't count as the survey's latest recount.
 - A repeated report gets the survey's progress as it is now, which may differ from its first reply.
