@@ -67,8 +67,10 @@ None.
 - A repeated report gets the survey's progress as it is now, which may differ from its first reply.
 - A survey's date is whatever the crew sends, and isn't compared with the clock.
 - Surveys are never removed. When memory or the disk is full, a report that needs room gets
-  `ERR full`, even a short core. Queries go on. A line that would change nothing gets the reply that it
-  would with room, except that `ERR down` may take an acknowledgment's place, as README.md says.
+  `ERR full`, even a short core. On a full disk, queries go on, and a line that would change nothing
+  gets the reply that it would with room, except that `ERR down` may take an acknowledgment's place,
+  as README.md says. With memory full, a large query may reset its connection, and a repeat may get
+  `ERR down`.
 - `ERR incomplete` is for any bytes after a client's last newline, even a lone space or carriage
   return, unless they're enough for `ERR long`. A line that takes over a minute gets no reply.
 - When the server has all the connections that it can take, a newcomer may take the place of one
@@ -83,4 +85,5 @@ None.
   doesn't enforce that.
 - Every `RESAMPLE` reply is logged, even to a repeat. A correction is logged only if it makes a
   version, a recount only if it changes the number, and a row only when it's added.
-- A crash may leave a line out of the log, even if the report is sent again. `FINISHED` is the record.
+- A crash, or a reader that falls behind, may leave lines out of the log, even if the report is sent
+  again. `FINISHED` is the record.

@@ -10,8 +10,9 @@ each later change to one.
     tmp/main --listen 127.0.0.1:7000 --data data
 
 It saves its data in that folder, and logs resample requests, corrections, recounts and the office's
-new rows to standard error. A crash may leave a line out of the log, so `FINISHED` and `HISTORY` are
-the record. There's no sign-in, so listen only on the district's own network. NOTES.md has the rules.
+new rows to standard error. Lines may be left out of the log, by a crash or if its reader falls
+behind, so `FINISHED` and `HISTORY` are the record.
+There's no sign-in, so listen only on the district's own network. NOTES.md has the rules.
 
 If the folder is missing, the server starts with no data, so after the first run set `DATA_THERE=1`
 to have it refuse instead. An earlier build's data opens as it is. But once it holds a correction or
