@@ -1,23 +1,22 @@
 // These tests run the real main on a simulated network, disk and clock.
 import concurrency_check
-import net
 import sim
 import tasks
 import server/scenarios {
-  power_loss, set_disk_fault, wait, checkpoint, close, kill, send_sigterm, start, write_bytes,
+  set_disk_fault, wait, checkpoint, close, kill, send_sigterm, start, write_bytes,
 }
 import ./model { Model, random_step, Step, visits }
+import ./scenes/helpers {
+  expect_session, restart, Restart, send, send_file, send_step, without_advice,
+}
 
 with scenarios
 
-fn with_server(scenario: fn()) {
-  scenarios.run(main, settings: ["--listen", "127.0.0.1:8090"], scenario)
-}
-
-// Sends a request on the named connection, which stays open. Returns the reply, which is empty if
-// there wasn't one.
-fn send(connection: Str, request: Str) -> Text {
-  write_bytes(connection, "{request}\n", 10s).bytes().utf8_lossy().trim_end()
+// Starts the server, with `saved` as the files in its data folder, and runs a scene against it.
+pub fn with_server(saved: [(Str, [u8])] = [], scene: fn()) {
+  paths = saved.map(((name, _)) => "data/{name}")
+  files = List.filled_by(saved.size, i => (paths[i][..], saved[i].1))
+  scenarios.run(main, settings: ["--listen", "127.0.0.1:8090"], files: files, scene)
 }
 
 test "a second crew joins a survey, if it agrees on the number of points" {
@@ -279,8 +278,7 @@ test "each resample request is logged, and each completed course is logged once"
       `info: course complete course="rose" date="2027-01-07" results="depth_mm=1500.0 water_mm=474.5 density_kg_m3=316 valid=1 lost=0" number=1`,
     ]
 
-    send_sigterm()
-    start([])
+    restart(:stop)
     expect send("bo", "OPEN rose 2027-01-07 1").starts_with("COMPLETE ")
     expect since.log_lines().count(line => line.contains("course complete")) == 1
   })
@@ -293,18 +291,6 @@ test "a line that's cut off by a lost connection isn't recorded" {
     close("ann")
     expect send("bo", "OPEN rose 2027-01-07 2") == "OK unsampled=1,2 resample=-"
   })
-}
-
-// Sends a file on a new connection, closes its sending side, and reads until the server closes.
-// Returns the replies, without any advice.
-fn send_file(contents: [u8]) -> List<Text> {
-  :ok(socket) = Net.connect("127.0.0.1", scenarios.port) else panic("the server is listening")
-  expect Net.write(socket, contents) is :sent
-  Net.shutdown(socket)
-
-  var replies = List<u8>()
-  while Net.read(socket, edit replies, 4_096) is :ok(_) {}
-  replies.utf8_lossy().lines().map(reply => without_advice(reply))
 }
 
 const file_of_reports = """
@@ -406,20 +392,6 @@ test "a shutdown doesn't wait for an idle crew" {
 }
 
 // ## Reading points back, and correcting them
-
-// Sends each line that begins with "> ", and expects the lines below it as the reply. R and A stand
-// for two surveys, and an error's advice is left out.
-fn expect_session(session: Str) {
-  for exchange in "\n{session}".split_text("\n> ").list()[1..] {
-    (short_line, expected) = exchange.cut('\n')
-    line = "{short_line} ".replace(" R ", " rose 2027-01-07 ").replace(" A ", " alta 2027-01-07 ")
-    expect (line, without_advice(send("ann", line))) == (line, copy (expected else ""))
-  }
-}
-
-fn without_advice(reply: Str) -> Text {
-  if reply.words().list()[..] is ["ERR", name, ..] { "ERR {name}" } else { reply }
-}
 
 const reading_back = """
   > OPEN R 3
@@ -911,7 +883,7 @@ test "a refused recount isn't logged, and its advice is to mark the points lost"
 const dropped_data = embed "../test/dropped-data/"
 
 test "a dropped point isn't listed or averaged, and takes no report" {
-  with_files(dropped_data, () => {
+  with_server(saved: dropped_data, () => {
     expect_session("""
       > POINTS R
       OK count=1
@@ -931,7 +903,7 @@ test "a dropped point isn't listed or averaged, and takes no report" {
 }
 
 test "a dropped point's versions stay in its history" {
-  with_files(dropped_data, () => {
+  with_server(saved: dropped_data, () => {
     expect_session("""
       > HISTORY R 2
       OK count=2
@@ -951,7 +923,7 @@ test "a dropped point's versions stay in its history" {
 }
 
 test "a dropped point comes back as it was, so two recounts can't undo a crew's work" {
-  with_files(dropped_data, () => {
+  with_server(saved: dropped_data, () => {
     restart(:power_cut)
     expect_session("""
       > RECOUNT R 1 2
@@ -1123,8 +1095,7 @@ test "samples, resample requests and finished courses survive a power failure" {
     _ = send("ann", "LOST alta 2027-01-07 1")
     _ = send("ann", "SAMPLE alta 2027-01-07 2 9000 100 2300 2250 1117")
 
-    power_loss()
-    start([])
+    restart(:power_cut)
     expect send("office", "FINISHED 0") == listed
     expect send("bo", "STATUS alta 2027-01-07") == "OK unsampled=3 resample=2"
   })
@@ -1232,8 +1203,7 @@ test "whatever fails, an acknowledged sample is kept, and sending it again lists
     if reply.starts_with("ERR full ") { expect was_dropped }
 
     expect send("ann again", last_sample) == completed
-    power_loss()
-    start([])
+    restart(:power_cut)
     expect send("office again", "FINISHED 0") == listed
   })
 }
@@ -1289,8 +1259,7 @@ test "whatever fails while three crews report at once, each acknowledged report 
 
     for (course, _, _, _) in cases { _ = send("lead", "OPEN {course} 2027-01-07 1") }
     replies = simulate(() => tasks.map(cases, ((course, report, _, _)) => send(course, report)))
-    power_loss()
-    start([])
+    restart(:power_cut)
 
     for index, (course, report, acknowledged, status) in cases {
       reply = replies[index]
@@ -1350,19 +1319,19 @@ test "whatever fails, STATUS, POINTS and the office's last row go by one number 
   with_server(() => {
     var before = Model()
     for step in [Step.open(visits[0], 2), :lost(visits[0], 1), :lost(visits[0], 2)] {
-      expect take_step("ann", step) == before.handle(step)
+      expect send_step("ann", step) == before.handle(step)
     }
 
     recount: Step = :recount(visits[0], 2, each(1, 3))
     var after = copy before
     acknowledged = after.handle(recount)
-    reply = simulate(() => take_step("ann", recount))
+    reply = simulate(() => send_step("ann", recount))
     restart(:power_cut)
 
     queries: [Step] = [:status(visits[0]), :points(visits[0]), :history(visits[0], 2), :finished(0)]
     dropped = queries.map(query => before.handle(query))
     saved = queries.map(query => after.handle(query))
-    seen = queries.map(query => take_step("office", query))
+    seen = queries.map(query => send_step("office", query))
     if reply == "ERR full" {
       expect seen == dropped
     } else if reply.is_empty() or reply == "ERR down" {
@@ -1371,8 +1340,8 @@ test "whatever fails, STATUS, POINTS and the office's last row go by one number 
       expect reply == acknowledged and seen == saved
     }
 
-    expect take_step("ann again", recount) == acknowledged
-    expect queries.map(query => take_step("office", query)) == saved
+    expect send_step("ann again", recount) == acknowledged
+    expect queries.map(query => send_step("office", query)) == saved
   })
 }
 
@@ -1392,20 +1361,10 @@ test "the earliest and latest dates are read back after a restart" {
 // which finished that survey, and at the first of alta's two points.
 const old_data = embed "../test/old-data/"
 
-fn with_old_data(scenario: fn()) { with_files(old_data, scenario) }
-
-fn with_files(files: [(Str, [u8])], scenario: fn()) {
-  scenarios.run(main, autostart: false, settings: ["--listen", "127.0.0.1:8090"], () => {
-    for (name, contents) in files { scenarios.write_file("data/{name}", contents) }
-    start([])
-    scenario()
-  })
-}
-
 const old_results = "depth_mm=1550.0 water_mm=237.3 density_kg_m3=153 valid=2 lost=0"
 
 test "a finished survey with a light sample keeps its results, and that line can be sent again" {
-  with_old_data(() => {
+  with_server(saved: old_data, () => {
     expect send("office", "FINISHED 0")
       == "OK count=1\nnumber=1 course=rose date=2027-01-07 {old_results}"
     expect send("ann", tare_typed_twice) == "COMPLETE {old_results} point_water_mm=0.0"
@@ -1417,7 +1376,7 @@ test "a finished survey with a light sample keeps its results, and that line can
 }
 
 test "an open survey with a light sample takes no new one, and finishes with the one that it has" {
-  with_old_data(() => {
+  with_server(saved: old_data, () => {
     expect send("ann", "SAMPLE alta 2027-01-07 1 1600 1510 2250 2250 1117")
       == "OK unsampled=2 resample=- point_water_mm=0.0"
     expect send("ann", "SAMPLE alta 2027-01-07 2 1600 1510 2250 2250 1117")
@@ -1432,7 +1391,7 @@ test "an open survey with a light sample takes no new one, and finishes with the
 }
 
 test "a light sample in old data can be corrected, but not brought back" {
-  with_old_data(() => {
+  with_server(saved: old_data, () => {
     expect_session("""
       > CORRECT R 2 1 1600 1510 2250 2250 1117
       COMPLETE {old_results} point_water_mm=0.0
@@ -1458,7 +1417,7 @@ test "a light sample in old data can be corrected, but not brought back" {
 const dropped_light_data = embed "../test/dropped-light-data/"
 
 test "a light sample in old data is still valid after it's dropped and comes back" {
-  with_files(dropped_light_data, () => expect_session("""
+  with_server(saved: dropped_light_data, () => expect_session("""
     > RECOUNT R 2 1
     COMPLETE {results}
     > RECOUNT R 1 2
@@ -1476,7 +1435,7 @@ test "a light sample in old data is still valid after it's dropped and comes bac
 const corrected_data = embed "../test/corrected-data/"
 
 test "a survey that an earlier build corrected can be recounted, and keeps its rows and history" {
-  with_files(corrected_data, () => {
+  with_server(saved: corrected_data, () => {
     one_lost = "depth_mm=1500.0 water_mm=474.5 density_kg_m3=316 valid=1 lost=1"
     expect_session("""
       > RECOUNT R 2 1
@@ -1529,20 +1488,17 @@ const after_saved_typos = """
   """
 
 test "a saved recount and a saved area stand, and can be sent again, but not made again" {
-  with_files(mistyped_data, () => expect_session(after_saved_typos))
+  with_server(saved: mistyped_data, () => expect_session(after_saved_typos))
 }
 
 // ## Against the model
-
-// Sends a step, and leaves the advice out of an error, as the model does.
-fn take_step(crew: Str, step: Step) -> Text { without_advice(send(crew, step.line())) }
 
 test "one crew's replies are the model's" {
   with_server(() => simulate(only: [], () => {
     var expected = Model()
     for _ in 0..40 {
       step = random_step()
-      expect take_step("ann", step) == expected.handle(step)
+      expect send_step("ann", step) == expected.handle(step)
     }
   }))
 }
@@ -1561,7 +1517,7 @@ test "wherever a file is cut off, each line that it began gets one reply, and on
     kept = [0, 1, last.size - 2, last.size - 1, Sim.below(last.size)][Sim.below(5)]
     if kept > 0 { replies.push("ERR incomplete") }
     expect send_file("{file}{last[..kept]}") == replies
-    for step in every_query() { expect take_step("ann", step) == expected.handle(step) }
+    for step in every_query() { expect send_step("ann", step) == expected.handle(step) }
   }))
 }
 
@@ -1572,7 +1528,7 @@ fn make_changes(edit expected: Model, count: Size, next_step: fn(Model) -> Step)
   for index in 0..visits.size + count {
     step = if visits.get(index) is some(visit) { Step.open(visit, 2) } else { next_step(expected) }
 
-    reply = take_step("ann", step)
+    reply = send_step("ann", step)
     expect reply == expected.handle(step)
     if not reply.starts_with("ERR ") { acknowledged.push(step) }
   }
@@ -1594,8 +1550,8 @@ fn expect_repeats_change_nothing(next_step: fn(Model) -> Step) {
   acknowledged = make_changes(edit expected, 24, next_step)
 
   // The model isn't told of these, so no later reply may show them.
-  for step in acknowledged { _ = take_step("ann", step) }
-  for step in every_query() { expect take_step("ann", step) == expected.handle(step) }
+  for step in acknowledged { _ = send_step("ann", step) }
+  for step in every_query() { expect send_step("ann", step) == expected.handle(step) }
 }
 
 test "corrections follow the model, and no acknowledged line changes anything when it's sent again" {
@@ -1614,13 +1570,13 @@ test "on a full disk, only a report that has something new to save is refused" {
   with_server(() => simulate(only: [], () => {
     var expected = Model()
     earlier = [Step.open(visits[0], 3)] + List.filled_by(8, _ => random_step())
-    for step in earlier { expect take_step("ann", step) == expected.handle(step) }
+    for step in earlier { expect send_step("ann", step) == expected.handle(step) }
 
     set_disk_fault(:full, optional: true)
     for step in earlier + List.filled_by(4, _ => random_step()) {
       var with_room = copy expected
       reply = with_room.handle(step)
-      expect take_step("ann", step) == if with_room == expected { reply } else { "ERR full" }
+      expect send_step("ann", step) == if with_room == expected { reply } else { "ERR full" }
     }
   }))
 }
@@ -1635,7 +1591,7 @@ fn expect_only_new_reports_are_full(may_be_unsure: Bool, fill_disk: fn()) {
   for step in acknowledged + List.filled_by(6, _ => expected.random_change_or_recount()) {
     var with_room = copy expected
     reply = with_room.handle(step)
-    seen = take_step("ann", step)
+    seen = send_step("ann", step)
     if with_room != expected {
       expect seen == "ERR full" and not acknowledged.has(step)
     } else if may_be_unsure and not reply.starts_with("ERR ") {
@@ -1701,18 +1657,6 @@ test "on a full disk, a recount is refused and not logged, unless it changes not
   })
 }
 
-type Restart = stop | crash | power_cut
-
-fn restart(how: Restart) {
-  match how {
-    :stop => send_sigterm()
-    :crash => kill()
-    :power_cut => power_loss()
-  }
-
-  start([])
-}
-
 // The model knows nothing of restarts, so no reply may show that there was one.
 test "one crew's replies are the model's across restarts" {
   with_server(() => simulate(only: [], () => {
@@ -1720,12 +1664,12 @@ test "one crew's replies are the model's across restarts" {
     var steps = visits.map(visit => Step.open(visit, 2))
     for how in Restart.all {
       steps += List.filled_by(6, _ => random_step())
-      for step in steps { expect take_step("ann", step) == expected.handle(step) }
+      for step in steps { expect send_step("ann", step) == expected.handle(step) }
       restart(how)
       close("ann")
 
       for step in visits.map(visit => Step.status(visit)) + [:finished(0)] {
-        expect take_step("ann", step) == expected.handle(step)
+        expect send_step("ann", step) == expected.handle(step)
       }
 
       // The crew can't be sure that its last line arrived, so it sends that again.
@@ -1743,14 +1687,14 @@ test "histories and rows follow the model across restarts" {
       close("ann")
     }
 
-    for step in every_query() { expect take_step("ann", step) == expected.handle(step) }
+    for step in every_query() { expect send_step("ann", step) == expected.handle(step) }
   }))
 }
 
 fn expect_some_order_fits(crews: Size, steps_each: Size, points: Int) {
   var first = Model()
   opening: Step = :open(visits[0], points)
-  expect take_step("lead", opening) == first.handle(opening)
+  expect send_step("lead", opening) == first.handle(opening)
   expect_crews_fit(first, crews, steps_each, () => random_step())
 }
 
@@ -1759,7 +1703,7 @@ fn expect_crews_fit(first: Model, crews: Size, steps_each: Size, next_step: fn()
   set_disk_fault(:slow(300ms), optional: true)
   pace = concurrency_check.Timing { gaps: [0s, 0s, 50ms, 400ms] }
   calls = tasks.map_index(crews, crew => List.filled_by(steps_each, _ => {
-    concurrency_check.call(next_step(), pace, step => take_step("crew {crew}", step))
+    concurrency_check.call(next_step(), pace, step => send_step("crew {crew}", step))
   }))
 
   violation = concurrency_check.find_violation(
@@ -1800,7 +1744,7 @@ test "corrections and queries that overlap match some order too" {
   with_server(() => simulate(only: [], () => {
     var first = Model()
     for step in [Step.open(visits[0], 2), :lost(visits[0], 1), :lost(visits[0], 2)] {
-      expect take_step("lead", step) == first.handle(step)
+      expect send_step("lead", step) == first.handle(step)
     }
 
     queries: [Step] = [:points(visits[0]), :history(visits[0], 1), :finished(0)]
@@ -1831,7 +1775,7 @@ test "recounts, reports and queries that overlap match some order too" {
   with_server(() => simulate(only: [], () => {
     var first = Model()
     for step in [Step.open(visits[0], 2), :lost(visits[0], 1)] {
-      expect take_step("lead", step) == first.handle(step)
+      expect send_step("lead", step) == first.handle(step)
     }
 
     queries: [Step] = [:status(visits[0]), :points(visits[0]), :finished(0)]

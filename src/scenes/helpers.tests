@@ -1,0 +1,56 @@
+// What the scenes in this folder share. A scene runs the real main on a simulated network, disk and
+// clock, by main.tests' `with_server`.
+import net
+import server/scenarios { kill, power_loss, send_sigterm, start, write_bytes }
+import ../model { Step }
+
+// ## Talking to the server
+
+// Sends a request on the named connection, which stays open. Returns the reply, which is empty if
+// there wasn't one.
+pub fn send(connection: Str, request: Str) -> Text {
+  write_bytes(connection, "{request}\n", 10s).bytes().utf8_lossy().trim_end()
+}
+
+pub fn without_advice(reply: Str) -> Text {
+  if reply.words().list()[..] is ["ERR", name, ..] { "ERR {name}" } else { reply }
+}
+
+// Sends each line that begins with "> ", and expects the lines below it as the reply. R and A stand
+// for two surveys, and an error's advice is left out.
+pub fn expect_session(session: Str) {
+  for exchange in "\n{session}".split_text("\n> ").list()[1..] {
+    (short_line, expected) = exchange.cut('\n')
+    line = "{short_line} ".replace(" R ", " rose 2027-01-07 ").replace(" A ", " alta 2027-01-07 ")
+    expect (line, without_advice(send("ann", line))) == (line, copy (expected else ""))
+  }
+}
+
+// Sends a file on a new connection, closes its sending side, and reads until the server closes.
+// Returns the replies, without any advice.
+pub fn send_file(contents: [u8]) -> List<Text> {
+  :ok(socket) = Net.connect("127.0.0.1", scenarios.port) else panic("the server is listening")
+  expect Net.write(socket, contents) is :sent
+  Net.shutdown(socket)
+
+  var replies = List<u8>()
+  while Net.read(socket, edit replies, 4_096) is :ok(_) {}
+  replies.utf8_lossy().lines().map(reply => without_advice(reply))
+}
+
+// Sends a step, and leaves the advice out of an error, as the model does.
+pub fn send_step(crew: Str, step: Step) -> Text { without_advice(send(crew, step.line())) }
+
+// ## Restarts
+
+pub type Restart = stop | crash | power_cut
+
+pub fn restart(how: Restart) {
+  match how {
+    :stop => send_sigterm()
+    :crash => kill()
+    :power_cut => power_loss()
+  }
+
+  start([])
+}
