@@ -7,7 +7,8 @@ import server/scenarios {
 }
 import ./model { Model, random_step, Step, visits }
 import ./scenes/helpers {
-  expect_session, restart, Restart, send, send_file, send_step, without_advice,
+  expect_session, light_point_2_sample, one_point_completed, one_point_listed, one_point_results,
+  point_1_sample, two_point_results, restart, Restart, send, send_file, send_step, without_advice,
 }
 
 with scenarios
@@ -66,14 +67,12 @@ test "a core that isn't short is refused if its numbers can't be true" {
   })
 }
 
-const tare_typed_twice = "SAMPLE rose 2027-01-07 2 1600 1510 2250 2250 1117"
-
 test "deep snow that weighs nothing is refused, and the crew can then send the right weight" {
   with_server(() => {
     _ = send("ann", "OPEN rose 2027-01-07 2")
     _ = send("ann", "SAMPLE rose 2027-01-07 1 1500 1420 2780 2250 1117")
     since = checkpoint()
-    expect send("ann", tare_typed_twice)
+    expect send("ann", light_point_2_sample)
       == "ERR light that's too light for snow so deep, so check the weight and the tare"
     expect send("ann", "STATUS rose 2027-01-07") == "OK unsampled=2 resample=-"
     expect send("ann", "FINISHED 0") == "OK count=0"
@@ -307,7 +306,7 @@ test "a file's last line is run if it ends, and otherwise gets ERR incomplete" {
     ]
     if each(false, true) {
       expect send_file("{file_of_reports}\n")
-        == earlier + ["COMPLETE {rose_results} point_water_mm=519.2"]
+        == earlier + ["COMPLETE {two_point_results} point_water_mm=519.2"]
     } else {
       expect send_file(file_of_reports) == earlier + ["ERR incomplete"]
       expect send("bo", "STATUS rose 2027-01-07") == "OK unsampled=2 resample=-"
@@ -645,12 +644,12 @@ test "a correction gets a row even if it leaves the figures as they were" {
     > OPEN R 1
     OK unsampled=1 resample=-
     > SAMPLE R 1 1500 1420 2780 2250 1117
-    {completed}
+    {one_point_completed}
     > CORRECT R 1 1 1500 1430 2780 2250 1117
-    {completed}
+    {one_point_completed}
     > FINISHED 1
     OK count=1
-    number=2 course=rose date=2027-01-07 {results} replaces=1
+    number=2 course=rose date=2027-01-07 {one_point_results} replaces=1
     """))
 }
 
@@ -673,19 +672,17 @@ test "each correction that makes a version is logged once, and so is each new ro
     rose = `course="rose" date="2027-01-07"`
     expect since.log_lines() == [
       "info: point corrected {rose} point=1 version=2",
-      "info: course complete {rose} results=\"{results}\" number=2 replaces=1",
+      "info: course complete {rose} results=\"{one_point_results}\" number=2 replaces=1",
       "info: point corrected {rose} point=1 version=3",
       "info: resample requested {rose} point=1",
       "info: course withdrawn {rose} number=3 replaces=2",
       "info: resample requested {rose} point=1",
-      "info: course complete {rose} results=\"{results}\" number=4 replaces=3",
+      "info: course complete {rose} results=\"{one_point_results}\" number=4 replaces=3",
     ]
   })
 }
 
 // ## Recounts
-
-const rose_results = "depth_mm=1550.0 water_mm=496.9 density_kg_m3=321 valid=2 lost=0"
 
 const too_many_points = """
   > OPEN R 12
@@ -695,17 +692,17 @@ const too_many_points = """
   > SAMPLE R 2 1600 1510 2830 2250 1117
   OK unsampled=3,4,5,6,7,8,9,10,11,12 resample=- point_water_mm=519.2
   > RECOUNT R 12 2
-  COMPLETE {rose_results}
+  COMPLETE {two_point_results}
   > FINISHED 0
   OK count=1
-  number=1 course=rose date=2027-01-07 {rose_results}
+  number=1 course=rose date=2027-01-07 {two_point_results}
   """
 
 const idle_recounts = """
   > RECOUNT R 12 2
-  COMPLETE {rose_results}
+  COMPLETE {two_point_results}
   > RECOUNT R 2 2
-  COMPLETE {rose_results}
+  COMPLETE {two_point_results}
   > RECOUNT R 12 3
   ERR conflict
   > RECOUNT R 2 0
@@ -719,7 +716,7 @@ const idle_recounts = """
   > OPEN R 12
   ERR conflict
   > OPEN R 2
-  COMPLETE {rose_results}
+  COMPLETE {two_point_results}
   > LOST R 3
   ERR point
   > FINISHED 1
@@ -783,15 +780,15 @@ test "a mistyped number of points is put right, and the office hears if that cha
 test "a survey that was finished by marking its extra points lost can be rid of them" {
   with_server(() => {
     _ = send("ann", "OPEN rose 2027-01-07 3")
-    _ = send("ann", last_sample)
+    _ = send("ann", point_1_sample)
     for point in [2, 3] { _ = send("ann", "LOST rose 2027-01-07 {point}") }
     expect_session("""
       > RECOUNT R 3 1
-      COMPLETE {results}
+      COMPLETE {one_point_results}
       > FINISHED 0
       OK count=2
       number=1 course=rose date=2027-01-07 depth_mm=1500.0 water_mm=474.5 density_kg_m3=316 valid=1 lost=2
-      number=2 course=rose date=2027-01-07 {results} replaces=1
+      number=2 course=rose date=2027-01-07 {one_point_results} replaces=1
       """)
   })
 }
@@ -896,8 +893,8 @@ test "a dropped point isn't listed or averaged, and takes no report" {
       ERR point
       > SAMPLE R 4 1600 1300 2700 2250 1117
       ERR point
-      > {last_sample}
-      {completed}
+      > {point_1_sample}
+      {one_point_completed}
       """)
   })
 }
@@ -1008,7 +1005,7 @@ test "a late recount changes nothing, even if the survey has its old number agai
 test "each recount that changes the number is logged once, before its row" {
   with_server(() => {
     _ = send("ann", "OPEN rose 2027-01-07 3")
-    _ = send("ann", last_sample)
+    _ = send("ann", point_1_sample)
     since = checkpoint()
     for numbers in ["3 3", "4 2", "3 2", "3 2", "2 1", "2 1", "1 3", "3 2"] {
       _ = send("ann", "RECOUNT rose 2027-01-07 {numbers}")
@@ -1018,7 +1015,7 @@ test "each recount that changes the number is logged once, before its row" {
     expect since.log_lines() == [
       "info: survey recounted {rose} old=3 new=2",
       "info: survey recounted {rose} old=2 new=1",
-      "info: course complete {rose} results=\"{results}\" number=1",
+      "info: course complete {rose} results=\"{one_point_results}\" number=1",
       "info: survey recounted {rose} old=1 new=3",
       "info: course withdrawn {rose} number=2 replaces=1",
     ]
@@ -1082,21 +1079,16 @@ test "ERR area gives the limit, and a sample that gets it isn't logged" {
 
 // ## Failures
 
-const last_sample = "SAMPLE rose 2027-01-07 1 1500 1420 2780 2250 1117"
-const results = "depth_mm=1500.0 water_mm=474.5 density_kg_m3=316 valid=1 lost=0"
-const completed = "COMPLETE {results} point_water_mm=474.5"
-const listed = "OK count=1\nnumber=1 course=rose date=2027-01-07 {results}"
-
 test "samples, resample requests and finished courses survive a power failure" {
   with_server(() => {
     _ = send("ann", "OPEN rose 2027-01-07 1")
-    _ = send("ann", last_sample)
+    _ = send("ann", point_1_sample)
     _ = send("ann", "OPEN alta 2027-01-07 3")
     _ = send("ann", "LOST alta 2027-01-07 1")
     _ = send("ann", "SAMPLE alta 2027-01-07 2 9000 100 2300 2250 1117")
 
     restart(:power_cut)
-    expect send("office", "FINISHED 0") == listed
+    expect send("office", "FINISHED 0") == one_point_listed
     expect send("bo", "STATUS alta 2027-01-07") == "OK unsampled=3 resample=2"
   })
 }
@@ -1105,39 +1097,39 @@ test "a report that doesn't fit on the disk isn't recorded, and can be sent agai
   with_server(() => {
     _ = send("ann", "OPEN rose 2027-01-07 1")
     set_disk_fault(:full)
-    expect send("ann", last_sample).starts_with("ERR full ")
+    expect send("ann", point_1_sample).starts_with("ERR full ")
     expect send("office", "FINISHED 0") == "OK count=0"
 
     set_disk_fault(:ok)
-    expect send("ann", last_sample) == completed
+    expect send("ann", point_1_sample) == one_point_completed
   })
 }
 
 test "a saved sample that's sent again is acknowledged, even if the disk has filled since" {
   with_server(() => {
     _ = send("ann", "OPEN rose 2027-01-07 1")
-    expect send("ann", last_sample) == completed
+    expect send("ann", point_1_sample) == one_point_completed
 
     set_disk_fault(:full)
     expect send("bo", "OPEN alta 2027-01-07 1").starts_with("ERR full ")
-    expect send("ann again", last_sample) == completed
+    expect send("ann again", point_1_sample) == one_point_completed
   })
 }
 
 test "a saved sample isn't called unrecorded after a restart on a disk that's still full" {
   with_server(() => {
     _ = send("ann", "OPEN rose 2027-01-07 1")
-    _ = send("ann", last_sample)
+    _ = send("ann", point_1_sample)
     set_disk_fault(:full)
     expect_session("> OPEN A 1\nERR full")
 
     restart(each(Restart.stop, :crash))
     close("ann")
     for (repeat, reply) in [
-      (last_sample, completed),
-      ("OPEN rose 2027-01-07 1", "COMPLETE {results}"),
-      ("RECOUNT rose 2027-01-07 1 1", "COMPLETE {results}"),
-      ("CORRECT rose 2027-01-07 1 1 1500 1420 2780 2250 1117", completed),
+      (point_1_sample, one_point_completed),
+      ("OPEN rose 2027-01-07 1", "COMPLETE {one_point_results}"),
+      ("RECOUNT rose 2027-01-07 1 1", "COMPLETE {one_point_results}"),
+      ("CORRECT rose 2027-01-07 1 1 1500 1420 2780 2250 1117", one_point_completed),
     ] {
       seen = without_advice(send("ann", repeat))
       expect seen == reply or seen == "ERR down"
@@ -1159,14 +1151,14 @@ test "the office doesn't see a course until it's on disk, and a shutdown waits f
     _ = send("ann", "OPEN rose 2027-01-07 1")
     set_disk_fault(:slow(1s))
     (reply, _) = tasks.all(
-      () => send("ann", last_sample),
+      () => send("ann", point_1_sample),
       () => {
         wait(100ms)
         expect send("office", "FINISHED 0") == "OK count=0"
         send_sigterm()
       },
     )
-    expect reply == completed
+    expect reply == one_point_completed
   })
 }
 
@@ -1175,12 +1167,12 @@ test "a report is still saved and logged if its crew is cut off during the save"
     _ = send("ann", "OPEN rose 2027-01-07 1")
     since = checkpoint()
     set_disk_fault(:slow(1s))
-    expect write_bytes("ann", "{last_sample}\n", 100ms).bytes().is_empty()
+    expect write_bytes("ann", "{point_1_sample}\n", 100ms).bytes().is_empty()
     close("ann")
     expect send("office", "STATUS rose 2027-01-07") == "OK unsampled=1 resample=-"
 
     wait(10s)
-    expect send("office", "FINISHED 0") == listed
+    expect send("office", "FINISHED 0") == one_point_listed
     expect since.was_logged("course complete")
   })
 }
@@ -1190,21 +1182,21 @@ test "a report is still saved and logged if its crew is cut off during the save"
 test "whatever fails, an acknowledged sample is kept, and sending it again lists the course once" {
   with_server(() => {
     _ = send("ann", "OPEN rose 2027-01-07 1")
-    reply = simulate(() => send("ann", last_sample))
+    reply = simulate(() => send("ann", point_1_sample))
 
     // A report whose connection broke may still be on its way to the disk, and could otherwise land
     // between the two queries.
     if reply.is_empty() { wait(10s) }
 
     seen = (send("office", "STATUS rose 2027-01-07"), send("office", "FINISHED 0"))
-    was_saved = seen == ("COMPLETE {results}", listed)
+    was_saved = seen == ("COMPLETE {one_point_results}", one_point_listed)
     was_dropped = seen == ("OK unsampled=1 resample=-", "OK count=0")
-    expect was_saved or (was_dropped and reply != completed)
+    expect was_saved or (was_dropped and reply != one_point_completed)
     if reply.starts_with("ERR full ") { expect was_dropped }
 
-    expect send("ann again", last_sample) == completed
+    expect send("ann again", point_1_sample) == one_point_completed
     restart(:power_cut)
-    expect send("office again", "FINISHED 0") == listed
+    expect send("office again", "FINISHED 0") == one_point_listed
   })
 }
 
@@ -1212,9 +1204,9 @@ test "whatever fails, an acknowledged sample is kept, and sending it again lists
 test "whatever fails, a sample that's acknowledged at its second try is kept" {
   with_server(() => {
     _ = send("ann", "OPEN rose 2027-01-07 1")
-    replies = simulate(() => ["ann", "ann again"].map(crew => send(crew, last_sample)))
+    replies = simulate(() => ["ann", "ann again"].map(crew => send(crew, point_1_sample)))
     restart(:power_cut)
-    if replies.has(completed) { expect send("office", "FINISHED 0") == listed }
+    if replies.has(one_point_completed) { expect send("office", "FINISHED 0") == one_point_listed }
   })
 }
 
@@ -1224,19 +1216,19 @@ test "a sample that's read back but was never synced isn't acknowledged until th
 
     // The sample is written, but its sync fails, and so does every try at undoing it.
     scenarios.main_host().edit_disk(disk => { disk.failing_changes = [1] + List.filled(100, 0) })
-    expect send("ann", last_sample).starts_with("ERR down ")
+    expect send("ann", point_1_sample).starts_with("ERR down ")
     kill()
     scenarios.main_host().edit_disk(disk => disk.failing_changes.clear())
     set_disk_fault(:full)
     start([])
-    expect send("office", "FINISHED 0") == listed
-    expect send("ann again", last_sample).starts_with("ERR down ")
+    expect send("office", "FINISHED 0") == one_point_listed
+    expect send("ann again", point_1_sample).starts_with("ERR down ")
 
     set_disk_fault(:ok)
     wait(1m)
-    expect send("ann again", last_sample) == completed
+    expect send("ann again", point_1_sample) == one_point_completed
     restart(:power_cut)
-    expect send("office again", "FINISHED 0") == listed
+    expect send("office again", "FINISHED 0") == one_point_listed
   })
 }
 
@@ -1247,7 +1239,7 @@ test "whatever fails while three crews report at once, each acknowledged report 
     owed = "OK unsampled=- resample=1"
     all_lost = "COMPLETE depth_mm=- water_mm=- density_kg_m3=- valid=0 lost=1"
     cases: [(Str, Str, Str, Str)] = [
-      ("rose", last_sample, completed, "COMPLETE {results}"),
+      ("rose", point_1_sample, one_point_completed, "COMPLETE {one_point_results}"),
       ("alta", "LOST alta 2027-01-07 1", all_lost, all_lost),
       (
         "utah",
@@ -1285,7 +1277,7 @@ test "whatever fails while three crews report at once, each acknowledged report 
 test "whatever fails, a correction and its row are saved together or not at all" {
   with_server(() => {
     _ = send("ann", "OPEN rose 2027-01-07 1")
-    _ = send("ann", last_sample)
+    _ = send("ann", point_1_sample)
     correction = "CORRECT rose 2027-01-07 1 1 1500 1240 2780 2250 1117"
     acknowledged = "RESAMPLE point=1 min_core_mm=1350"
     reply = simulate(() => send("ann", correction))
@@ -1293,8 +1285,12 @@ test "whatever fails, a correction and its row are saved together or not at all"
 
     queries = ["STATUS rose 2027-01-07", "HISTORY rose 2027-01-07 1", "FINISHED 0"]
     first_version = "point=1 version=1 state=valid depth_mm=1500 core_mm=1420 weight_g=2780 tare_g=2250 area_mm2=1117 water_mm=474.5 density_kg_m3=316"
-    first_row = "number=1 course=rose date=2027-01-07 {results}"
-    dropped: List<Text> = ["COMPLETE {results}", "OK count=1\n{first_version}", listed]
+    first_row = "number=1 course=rose date=2027-01-07 {one_point_results}"
+    dropped: List<Text> = [
+      "COMPLETE {one_point_results}",
+      "OK count=1\n{first_version}",
+      one_point_listed,
+    ]
     saved: List<Text> = [
       "OK unsampled=- resample=1",
       "OK count=2\n{first_version}\npoint=1 version=2 state=resample",
@@ -1351,7 +1347,8 @@ test "the earliest and latest dates are read back after a restart" {
     _ = send("ann", "OPEN rose {date} 1")
     _ = send("ann", "SAMPLE rose {date} 1 1500 1420 2780 2250 1117")
     restart(:power_cut)
-    expect send("office", "FINISHED 0") == "OK count=1\nnumber=1 course=rose date={date} {results}"
+    expect send("office", "FINISHED 0")
+      == "OK count=1\nnumber=1 course=rose date={date} {one_point_results}"
   })
 }
 
@@ -1359,15 +1356,16 @@ test "the earliest and latest dates are read back after a restart" {
 
 // A build with no lowest density wrote these files. It took the tare typed twice at rose's point 2,
 // which finished that survey, and at the first of alta's two points.
-const old_data = embed "../test/old-data/"
+const light_data = embed "../test/light-data/"
 
-const old_results = "depth_mm=1550.0 water_mm=237.3 density_kg_m3=153 valid=2 lost=0"
+// Either survey's results, with one light sample and one good one.
+const light_survey_results = "depth_mm=1550.0 water_mm=237.3 density_kg_m3=153 valid=2 lost=0"
 
 test "a finished survey with a light sample keeps its results, and that line can be sent again" {
-  with_server(saved: old_data, () => {
+  with_server(saved: light_data, () => {
     expect send("office", "FINISHED 0")
-      == "OK count=1\nnumber=1 course=rose date=2027-01-07 {old_results}"
-    expect send("ann", tare_typed_twice) == "COMPLETE {old_results} point_water_mm=0.0"
+      == "OK count=1\nnumber=1 course=rose date=2027-01-07 {light_survey_results}"
+    expect send("ann", light_point_2_sample) == "COMPLETE {light_survey_results} point_water_mm=0.0"
     for weight in [2_251, 2_830] {
       expect send("ann", "SAMPLE rose 2027-01-07 2 1600 1510 {weight} 2250 1117")
         .starts_with("ERR settled ")
@@ -1376,25 +1374,25 @@ test "a finished survey with a light sample keeps its results, and that line can
 }
 
 test "an open survey with a light sample takes no new one, and finishes with the one that it has" {
-  with_server(saved: old_data, () => {
+  with_server(saved: light_data, () => {
     expect send("ann", "SAMPLE alta 2027-01-07 1 1600 1510 2250 2250 1117")
       == "OK unsampled=2 resample=- point_water_mm=0.0"
     expect send("ann", "SAMPLE alta 2027-01-07 2 1600 1510 2250 2250 1117")
       .starts_with("ERR light ")
     expect send("ann", "SAMPLE alta 2027-01-07 2 1500 1420 2780 2250 1117")
-      == "COMPLETE {old_results} point_water_mm=474.5"
+      == "COMPLETE {light_survey_results} point_water_mm=474.5"
 
     restart(:power_cut)
     expect send("office", "FINISHED 1")
-      == "OK count=1\nnumber=2 course=alta date=2027-01-07 {old_results}"
+      == "OK count=1\nnumber=2 course=alta date=2027-01-07 {light_survey_results}"
   })
 }
 
 test "a light sample in old data can be corrected, but not brought back" {
-  with_server(saved: old_data, () => {
+  with_server(saved: light_data, () => {
     expect_session("""
       > CORRECT R 2 1 1600 1510 2250 2250 1117
-      COMPLETE {old_results} point_water_mm=0.0
+      COMPLETE {light_survey_results} point_water_mm=0.0
       > CORRECT R 2 1 1600 1510 2830 2250 1117
       COMPLETE depth_mm=1550.0 water_mm=496.9 density_kg_m3=321 valid=2 lost=0 point_water_mm=519.2
       > CORRECT R 2 2 1600 1510 2250 2250 1117
@@ -1413,20 +1411,20 @@ test "a light sample in old data can be corrected, but not brought back" {
   })
 }
 
-// This is old_data after a later build took rose down to one point.
+// This is light_data after a later build took rose down to one point.
 const dropped_light_data = embed "../test/dropped-light-data/"
 
 test "a light sample in old data is still valid after it's dropped and comes back" {
   with_server(saved: dropped_light_data, () => expect_session("""
     > RECOUNT R 2 1
-    COMPLETE {results}
+    COMPLETE {one_point_results}
     > RECOUNT R 1 2
-    COMPLETE {old_results}
+    COMPLETE {light_survey_results}
     > FINISHED 0
     OK count=3
-    number=1 course=rose date=2027-01-07 {old_results}
-    number=2 course=rose date=2027-01-07 {results} replaces=1
-    number=3 course=rose date=2027-01-07 {old_results} replaces=2
+    number=1 course=rose date=2027-01-07 {light_survey_results}
+    number=2 course=rose date=2027-01-07 {one_point_results} replaces=1
+    number=3 course=rose date=2027-01-07 {light_survey_results} replaces=2
     """))
 }
 
@@ -1443,7 +1441,7 @@ test "a survey that an earlier build corrected can be recounted, and keeps its r
       > CORRECT R 2 2 LOST
       COMPLETE {one_lost}
       > RECOUNT R 2 1
-      COMPLETE {results}
+      COMPLETE {one_point_results}
       """)
 
     restart(:power_cut)
@@ -1452,9 +1450,9 @@ test "a survey that an earlier build corrected can be recounted, and keeps its r
       > FINISHED 0
       OK count=4
       number=1 course=rose date=2027-01-07 {one_lost}
-      number=2 course=rose date=2027-01-07 {rose_results} replaces=1
+      number=2 course=rose date=2027-01-07 {two_point_results} replaces=1
       number=3 course=rose date=2027-01-07 {one_lost} replaces=2
-      number=4 course=rose date=2027-01-07 {results} replaces=3
+      number=4 course=rose date=2027-01-07 {one_point_results} replaces=3
       > HISTORY R 2
       OK count=3
       point=2 version=1 state=lost
@@ -1624,12 +1622,12 @@ test "on a full disk, a correction is refused and not logged, unless it's a repe
     _ = send("ann", "OPEN rose 2027-01-07 1")
     _ = send("ann", "LOST rose 2027-01-07 1")
     correction = "CORRECT rose 2027-01-07 1 1 1500 1420 2780 2250 1117"
-    expect send("ann", correction) == completed
+    expect send("ann", correction) == one_point_completed
 
     since = checkpoint()
     set_disk_fault(:full)
     expect send("bo", "CORRECT rose 2027-01-07 1 2 LOST").starts_with("ERR full ")
-    expect send("ann", correction) == completed
+    expect send("ann", correction) == one_point_completed
     expect send("office", "FINISHED 2") == "OK count=0"
     expect not since.was_logged("point corrected")
   })

@@ -54,3 +54,18 @@ pub fn restart(how: Restart) {
 
   start([])
 }
+
+// ## Rose's usual samples, and what comes of them
+
+pub const point_1_sample = "SAMPLE rose 2027-01-07 1 1500 1420 2780 2250 1117"
+
+// The tare is typed twice, in place of a weight of 2830.
+pub const light_point_2_sample = "SAMPLE rose 2027-01-07 2 1600 1510 2250 2250 1117"
+
+// If point 1 is the survey's only one: its results, the reply to its sample, and the office's list.
+pub const one_point_results = "depth_mm=1500.0 water_mm=474.5 density_kg_m3=316 valid=1 lost=0"
+pub const one_point_completed = "COMPLETE {one_point_results} point_water_mm=474.5"
+pub const one_point_listed = "OK count=1\nnumber=1 course=rose date=2027-01-07 {one_point_results}"
+
+// The results if it also has point 2, with the right weight.
+pub const two_point_results = "depth_mm=1550.0 water_mm=496.9 density_kg_m3=321 valid=2 lost=0"
