@@ -7,8 +7,9 @@ import server/scenarios {
 }
 import ./model { Model, random_step, Step, visits }
 import ./scenes/helpers {
-  expect_session, light_point_2_sample, one_point_completed, one_point_listed, one_point_results,
-  point_1_sample, two_point_results, restart, Restart, send, send_file, send_step, without_advice,
+  every_query, expect_model_replies, make_changes, expect_session, light_point_2_sample,
+  one_point_completed, one_point_listed, one_point_results, point_1_sample, two_point_results,
+  restart, Restart, send, send_file, send_step, without_advice,
 }
 
 with scenarios
@@ -1177,6 +1178,16 @@ test "a report is still saved and logged if its crew is cut off during the save"
   })
 }
 
+// Expects the reply to a report that met a fault to be true. `seen` is what some queries got
+// afterward, and `unsaved` and `saved` are what they'd get without the report and with it.
+fn expect_true_reply(reply: Str, acknowledged: Str, seen: [Text], unsaved: [Text], saved: [Text]) {
+  match without_advice(reply)[..] {
+    "ERR full" => expect seen == unsaved
+    "ERR down" | "" => expect seen == unsaved or seen == saved
+    else => expect reply == acknowledged and seen == saved
+  }
+}
+
 // This runs many times, each with a different fault inside `simulate`: a crash, a power loss, a
 // full disk or a failed sync, at each write and sync in turn.
 test "whatever fails, an acknowledged sample is kept, and sending it again lists the course once" {
@@ -1188,11 +1199,10 @@ test "whatever fails, an acknowledged sample is kept, and sending it again lists
     // between the two queries.
     if reply.is_empty() { wait(10s) }
 
-    seen = (send("office", "STATUS rose 2027-01-07"), send("office", "FINISHED 0"))
-    was_saved = seen == ("COMPLETE {one_point_results}", one_point_listed)
-    was_dropped = seen == ("OK unsampled=1 resample=-", "OK count=0")
-    expect was_saved or (was_dropped and reply != one_point_completed)
-    if reply.starts_with("ERR full ") { expect was_dropped }
+    seen = ["STATUS rose 2027-01-07", "FINISHED 0"].map(query => send("office", query))
+    unsaved: List<Text> = ["OK unsampled=1 resample=-", "OK count=0"]
+    saved: List<Text> = ["COMPLETE {one_point_results}", one_point_listed]
+    expect_true_reply(reply, one_point_completed, seen, unsaved, saved)
 
     expect send("ann again", point_1_sample) == one_point_completed
     restart(:power_cut)
@@ -1254,17 +1264,9 @@ test "whatever fails while three crews report at once, each acknowledged report 
     restart(:power_cut)
 
     for index, (course, report, acknowledged, status) in cases {
-      reply = replies[index]
       seen = send("office", "STATUS {course} 2027-01-07")
-      was_dropped = seen == "OK unsampled=1 resample=-"
-      if reply.starts_with("ERR full ") {
-        expect was_dropped
-      } else if reply.is_empty() or reply.starts_with("ERR down ") {
-        expect was_dropped or seen == status
-      } else {
-        expect reply == acknowledged and seen == status
-      }
-
+      unsaved: List<Text> = ["OK unsampled=1 resample=-"]
+      expect_true_reply(replies[index], acknowledged, [seen], unsaved, [status])
       expect send("office", report) == acknowledged
     }
 
@@ -1286,7 +1288,7 @@ test "whatever fails, a correction and its row are saved together or not at all"
     queries = ["STATUS rose 2027-01-07", "HISTORY rose 2027-01-07 1", "FINISHED 0"]
     first_version = "point=1 version=1 state=valid depth_mm=1500 core_mm=1420 weight_g=2780 tare_g=2250 area_mm2=1117 water_mm=474.5 density_kg_m3=316"
     first_row = "number=1 course=rose date=2027-01-07 {one_point_results}"
-    dropped: List<Text> = [
+    unsaved: List<Text> = [
       "COMPLETE {one_point_results}",
       "OK count=1\n{first_version}",
       one_point_listed,
@@ -1298,13 +1300,7 @@ test "whatever fails, a correction and its row are saved together or not at all"
     ]
 
     seen = queries.map(query => send("office", query))
-    if reply.starts_with("ERR full ") {
-      expect seen == dropped
-    } else if reply.is_empty() or reply.starts_with("ERR down ") {
-      expect seen == dropped or seen == saved
-    } else {
-      expect reply == acknowledged and seen == saved
-    }
+    expect_true_reply(reply, acknowledged, seen, unsaved, saved)
 
     expect send("ann again", correction) == acknowledged
     expect queries.map(query => send("office", query)) == saved
@@ -1314,9 +1310,8 @@ test "whatever fails, a correction and its row are saved together or not at all"
 test "whatever fails, STATUS, POINTS and the office's last row go by one number of points" {
   with_server(() => {
     var before = Model()
-    for step in [Step.open(visits[0], 2), :lost(visits[0], 1), :lost(visits[0], 2)] {
-      expect send_step("ann", step) == before.handle(step)
-    }
+    finishing = [Step.open(visits[0], 2), :lost(visits[0], 1), :lost(visits[0], 2)]
+    expect_model_replies(edit before, "ann", finishing)
 
     recount: Step = :recount(visits[0], 2, each(1, 3))
     var after = copy before
@@ -1325,16 +1320,10 @@ test "whatever fails, STATUS, POINTS and the office's last row go by one number 
     restart(:power_cut)
 
     queries: [Step] = [:status(visits[0]), :points(visits[0]), :history(visits[0], 2), :finished(0)]
-    dropped = queries.map(query => before.handle(query))
+    unsaved = queries.map(query => before.handle(query))
     saved = queries.map(query => after.handle(query))
     seen = queries.map(query => send_step("office", query))
-    if reply == "ERR full" {
-      expect seen == dropped
-    } else if reply.is_empty() or reply == "ERR down" {
-      expect seen == dropped or seen == saved
-    } else {
-      expect reply == acknowledged and seen == saved
-    }
+    expect_true_reply(reply, acknowledged, seen, unsaved, saved)
 
     expect send_step("ann again", recount) == acknowledged
     expect queries.map(query => send_step("office", query)) == saved
@@ -1494,10 +1483,7 @@ test "a saved recount and a saved area stand, and can be sent again, but not mad
 test "one crew's replies are the model's" {
   with_server(() => simulate(only: [], () => {
     var expected = Model()
-    for _ in 0..40 {
-      step = random_step()
-      expect send_step("ann", step) == expected.handle(step)
-    }
+    for _ in 0..40 { expect_model_replies(edit expected, "ann", [random_step()]) }
   }))
 }
 
@@ -1515,32 +1501,8 @@ test "wherever a file is cut off, each line that it began gets one reply, and on
     kept = [0, 1, last.size - 2, last.size - 1, Sim.below(last.size)][Sim.below(5)]
     if kept > 0 { replies.push("ERR incomplete") }
     expect send_file("{file}{last[..kept]}") == replies
-    for step in every_query() { expect send_step("ann", step) == expected.handle(step) }
+    expect_model_replies(edit expected, "ann", every_query())
   }))
-}
-
-// Opens each survey with two points and changes them at random. Returns the steps that were
-// acknowledged.
-fn make_changes(edit expected: Model, count: Size, next_step: fn(Model) -> Step) -> List<Step> {
-  var acknowledged = List<Step>()
-  for index in 0..visits.size + count {
-    step = if visits.get(index) is some(visit) { Step.open(visit, 2) } else { next_step(expected) }
-
-    reply = send_step("ann", step)
-    expect reply == expected.handle(step)
-    if not reply.starts_with("ERR ") { acknowledged.push(step) }
-  }
-
-  acknowledged
-}
-
-fn every_query() -> List<Step> {
-  visits.flat_map(visit => [
-    Step.status(visit),
-    :points(visit),
-    :history(visit, 1),
-    :history(visit, 2),
-  ]) + [:finished(0)]
 }
 
 fn expect_repeats_change_nothing(next_step: fn(Model) -> Step) {
@@ -1549,7 +1511,7 @@ fn expect_repeats_change_nothing(next_step: fn(Model) -> Step) {
 
   // The model isn't told of these, so no later reply may show them.
   for step in acknowledged { _ = send_step("ann", step) }
-  for step in every_query() { expect send_step("ann", step) == expected.handle(step) }
+  expect_model_replies(edit expected, "ann", every_query())
 }
 
 test "corrections follow the model, and no acknowledged line changes anything when it's sent again" {
@@ -1568,7 +1530,7 @@ test "on a full disk, only a report that has something new to save is refused" {
   with_server(() => simulate(only: [], () => {
     var expected = Model()
     earlier = [Step.open(visits[0], 3)] + List.filled_by(8, _ => random_step())
-    for step in earlier { expect send_step("ann", step) == expected.handle(step) }
+    expect_model_replies(edit expected, "ann", earlier)
 
     set_disk_fault(:full, optional: true)
     for step in earlier + List.filled_by(4, _ => random_step()) {
@@ -1662,13 +1624,12 @@ test "one crew's replies are the model's across restarts" {
     var steps = visits.map(visit => Step.open(visit, 2))
     for how in Restart.all {
       steps += List.filled_by(6, _ => random_step())
-      for step in steps { expect send_step("ann", step) == expected.handle(step) }
+      expect_model_replies(edit expected, "ann", steps)
       restart(how)
       close("ann")
 
-      for step in visits.map(visit => Step.status(visit)) + [:finished(0)] {
-        expect send_step("ann", step) == expected.handle(step)
-      }
+      queries = visits.map(visit => Step.status(visit)) + [:finished(0)]
+      expect_model_replies(edit expected, "ann", queries)
 
       // The crew can't be sure that its last line arrived, so it sends that again.
       steps = copy steps.last_items(1)
@@ -1685,14 +1646,13 @@ test "histories and rows follow the model across restarts" {
       close("ann")
     }
 
-    for step in every_query() { expect send_step("ann", step) == expected.handle(step) }
+    expect_model_replies(edit expected, "ann", every_query())
   }))
 }
 
 fn expect_some_order_fits(crews: Size, steps_each: Size, points: Int) {
   var first = Model()
-  opening: Step = :open(visits[0], points)
-  expect send_step("lead", opening) == first.handle(opening)
+  expect_model_replies(edit first, "lead", [Step.open(visits[0], points)])
   expect_crews_fit(first, crews, steps_each, () => random_step())
 }
 
@@ -1741,9 +1701,8 @@ test "when two crews sample the same point at once, one sample stands and the ot
 test "corrections and queries that overlap match some order too" {
   with_server(() => simulate(only: [], () => {
     var first = Model()
-    for step in [Step.open(visits[0], 2), :lost(visits[0], 1), :lost(visits[0], 2)] {
-      expect send_step("lead", step) == first.handle(step)
-    }
+    finishing = [Step.open(visits[0], 2), :lost(visits[0], 1), :lost(visits[0], 2)]
+    expect_model_replies(edit first, "lead", finishing)
 
     queries: [Step] = [:points(visits[0]), :history(visits[0], 1), :finished(0)]
     expect_crews_fit(first, 3, 3, () => {
@@ -1772,9 +1731,7 @@ test "when two crews correct the same version at once, one stands and the other 
 test "recounts, reports and queries that overlap match some order too" {
   with_server(() => simulate(only: [], () => {
     var first = Model()
-    for step in [Step.open(visits[0], 2), :lost(visits[0], 1)] {
-      expect send_step("lead", step) == first.handle(step)
-    }
+    expect_model_replies(edit first, "lead", [Step.open(visits[0], 2), :lost(visits[0], 1)])
 
     queries: [Step] = [:status(visits[0]), :points(visits[0]), :finished(0)]
     expect_crews_fit(first, 3, 3, () => {

@@ -2,7 +2,7 @@
 // clock, by main.tests' `with_server`.
 import net
 import server/scenarios { kill, power_loss, send_sigterm, start, write_bytes }
-import ../model { Step }
+import ../model { Model, Step, visits }
 
 // ## Talking to the server
 
@@ -38,9 +38,6 @@ pub fn send_file(contents: [u8]) -> List<Text> {
   replies.utf8_lossy().lines().map(reply => without_advice(reply))
 }
 
-// Sends a step, and leaves the advice out of an error, as the model does.
-pub fn send_step(crew: Str, step: Step) -> Text { without_advice(send(crew, step.line())) }
-
 // ## Restarts
 
 pub type Restart = stop | crash | power_cut
@@ -53,6 +50,40 @@ pub fn restart(how: Restart) {
   }
 
   start([])
+}
+
+// ## Comparing the server with the model
+
+// Sends a step, and leaves the advice out of an error, as the model does.
+pub fn send_step(crew: Str, step: Step) -> Text { without_advice(send(crew, step.line())) }
+
+// Takes each step in both, and expects the same reply.
+pub fn expect_model_replies(edit expected: Model, crew: Str, steps: [Step]) {
+  for step in steps { expect send_step(crew, step) == expected.handle(step) }
+}
+
+// Opens each survey with two points and changes them at random. Returns the steps that were
+// acknowledged.
+pub fn make_changes(edit expected: Model, count: Size, next_step: fn(Model) -> Step) -> List<Step> {
+  var acknowledged = List<Step>()
+  for index in 0..visits.size + count {
+    step = if visits.get(index) is some(visit) { Step.open(visit, 2) } else { next_step(expected) }
+
+    reply = send_step("ann", step)
+    expect reply == expected.handle(step)
+    if not reply.starts_with("ERR ") { acknowledged.push(step) }
+  }
+
+  acknowledged
+}
+
+pub fn every_query() -> List<Step> {
+  visits.flat_map(visit => [
+    Step.status(visit),
+    :points(visit),
+    :history(visit, 1),
+    :history(visit, 2),
+  ]) + [:finished(0)]
 }
 
 // ## Rose's usual samples, and what comes of them
