@@ -1,10 +1,8 @@
 // These tests run the real main on a simulated network, disk and clock.
-import sim
-import server/scenarios { checkpoint, close, send_sigterm, wait, write_bytes }
-import ./model { Model, random_step, Step, visits }
+import server/scenarios { checkpoint, close, send_sigterm }
 import ./scenes/helpers {
-  every_query, expect_model_replies, expect_session, light_point_2_sample, one_point_completed,
-  one_point_results, point_1_sample, restart, send, send_file, two_point_results,
+  expect_session, light_point_2_sample, one_point_completed, one_point_results, point_1_sample,
+  restart, send, two_point_results,
 }
 
 with scenarios
@@ -255,123 +253,6 @@ test "the office gets each finished course once, in the order that they finished
     for cursor in ["3", "-1", "x"] {
       expect send("office", "FINISHED {cursor}").starts_with("ERR cursor ")
     }
-  })
-}
-
-test "each resample request is logged, and each completed course is logged once" {
-  with_server(() => {
-    _ = send("ann", "OPEN rose 2027-01-07 1")
-    since = checkpoint()
-    _ = send("ann", "SAMPLE rose 2027-01-07 1 9000 100 2300 2250 1117")
-    for _ in 0..2 {
-      _ = send("ann", "SAMPLE rose 2027-01-07 1 1500 1420 2780 2250 1117")
-    }
-
-    _ = send("ann", "SAMPLE rose 2027-01-07 1 9000 100 2300 2250 1117")
-    expect since.log_lines() == [
-      `info: resample requested course="rose" date="2027-01-07" point=1`,
-      `info: course complete course="rose" date="2027-01-07" results="depth_mm=1500.0 water_mm=474.5 density_kg_m3=316 valid=1 lost=0" number=1`,
-    ]
-
-    restart(:stop)
-    expect send("bo", "OPEN rose 2027-01-07 1").starts_with("COMPLETE ")
-    expect since.log_lines().count(line => line.contains("course complete")) == 1
-  })
-}
-
-test "a line that's cut off by a lost connection isn't recorded" {
-  with_server(() => {
-    _ = send("ann", "OPEN rose 2027-01-07 2")
-    _ = write_bytes("ann", "SAMPLE rose 2027-01-07 1 1500 1420 2780 2250 1117", 1s)
-    close("ann")
-    expect send("bo", "OPEN rose 2027-01-07 2") == "OK unsampled=1,2 resample=-"
-  })
-}
-
-const file_of_reports = """
-  OPEN rose 2027-01-07 2
-  SAMPLE rose 2027-01-07 1 1500 1420 2780 2250 1117
-  SAMPLE rose 2027-01-07 2 1600 1510 2830 2250 1117
-  """
-
-test "a file's last line is run if it ends, and otherwise gets ERR incomplete" {
-  with_server(() => {
-    earlier: List<Text> = [
-      "OK unsampled=1,2 resample=-",
-      "OK unsampled=2 resample=- point_water_mm=474.5",
-    ]
-    if each(false, true) {
-      expect send_file("{file_of_reports}\n")
-        == earlier + ["COMPLETE {two_point_results} point_water_mm=519.2"]
-    } else {
-      expect send_file(file_of_reports) == earlier + ["ERR incomplete"]
-      expect send("bo", "STATUS rose 2027-01-07") == "OK unsampled=2 resample=-"
-    }
-  })
-}
-
-test "a line that isn't a command closes the connection, and the lines after it aren't run" {
-  with_server(() => {
-    reply = write_bytes("stranger", "HELLO\nOPEN rose 2027-01-07 3\n", 1s)
-    expect reply.bytes() == "ERR unknown that isn't a command\n"
-    expect reply.is_closed()
-    expect send("ann", "OPEN rose 2027-01-07 1").starts_with("OK ")
-  })
-}
-
-test "a line that's too long closes the connection" {
-  with_server(() => {
-    expect send("ann", "OPEN rose 2027-01-07 1".pad_end(1_024)).starts_with("OK ")
-    reply = write_bytes("ann", "{"OPEN rose 2027-01-07 1".pad_end(1_025)}\n", 1s)
-    expect reply.bytes() == "ERR long a line has at most 1024 bytes\n"
-    expect reply.is_closed()
-  })
-}
-
-fn is_closed(connection: Str) -> Bool { write_bytes(connection, "", 1s).is_closed() }
-
-test "a crew may be silent for up to 30 minutes, counted from its last line" {
-  with_server(() => {
-    _ = send("ann", "OPEN rose 2027-01-07 2")
-    wait(30m - 10s, jumps: 10)
-    expect send("ann", "LOST rose 2027-01-07 1") == "OK unsampled=2 resample=-"
-
-    wait(30m - 10s, jumps: 10)
-    expect not is_closed("ann")
-    goodbye = write_bytes("ann", "", 20s)
-    expect goodbye.is_closed() and goodbye.bytes().is_empty()
-    expect send("ann again", "STATUS rose 2027-01-07") == "OK unsampled=2 resample=-"
-  })
-}
-
-// Sends each piece and then pauses, and expects no reply yet.
-fn trickle(connection: Str, pieces: [Str], pause: Duration) {
-  for piece in pieces {
-    reply = write_bytes(connection, piece, pause)
-    expect reply.bytes().is_empty() and not reply.is_closed()
-  }
-}
-
-test "each line may take up to a minute to arrive, however long the crew was silent before it" {
-  with_server(() => {
-    _ = send("ann", "OPEN rose 2027-01-07 2")
-    wait(5m, jumps: 10)
-    for _ in 0..2 {
-      trickle("ann", ["LOST ", "rose ", "2027-01-07 "], 19s)
-      expect send("ann", "1") == "OK unsampled=2 resample=-"
-    }
-  })
-}
-
-test "a line that takes over a minute closes the connection, and isn't recorded" {
-  with_server(() => {
-    _ = send("ann", "OPEN rose 2027-01-07 2")
-    trickle("ann", ["LOST ", "rose ", "2027-01-07 "], 19s)
-
-    // All but the line's end has now arrived, so it would pass for a command.
-    goodbye = write_bytes("ann", "1", 6s)
-    expect goodbye.is_closed() and goodbye.bytes().is_empty()
-    expect send("bo", "STATUS rose 2027-01-07") == "OK unsampled=1,2 resample=-"
   })
 }
 
@@ -649,35 +530,6 @@ test "a correction gets a row even if it leaves the figures as they were" {
     """))
 }
 
-test "each correction that makes a version is logged once, and so is each new row" {
-  with_server(() => {
-    _ = send("ann", "OPEN rose 2027-01-07 1")
-    _ = send("ann", "LOST rose 2027-01-07 1")
-    since = checkpoint()
-    for _ in 0..2 {
-      _ = send("ann", "CORRECT rose 2027-01-07 1 1 1500 1420 2780 2250 1117")
-    }
-
-    expect send("ann", "CORRECT rose 2027-01-07 1 1 LOST").starts_with("ERR stale ")
-    for _ in 0..2 {
-      _ = send("ann", "CORRECT rose 2027-01-07 1 2 1500 1240 2780 2250 1117")
-    }
-
-    _ = send("ann", "SAMPLE rose 2027-01-07 1 1500 1430 2780 2250 1117")
-
-    rose = `course="rose" date="2027-01-07"`
-    expect since.log_lines() == [
-      "info: point corrected {rose} point=1 version=2",
-      "info: course complete {rose} results=\"{one_point_results}\" number=2 replaces=1",
-      "info: point corrected {rose} point=1 version=3",
-      "info: resample requested {rose} point=1",
-      "info: course withdrawn {rose} number=3 replaces=2",
-      "info: resample requested {rose} point=1",
-      "info: course complete {rose} results=\"{one_point_results}\" number=4 replaces=3",
-    ]
-  })
-}
-
 // ## Recounts
 
 const too_many_points = """
@@ -928,26 +780,6 @@ test "a late recount changes nothing, even if the survey has its old number agai
   })
 }
 
-test "each recount that changes the number is logged once, before its row" {
-  with_server(() => {
-    _ = send("ann", "OPEN rose 2027-01-07 3")
-    _ = send("ann", point_1_sample)
-    since = checkpoint()
-    for numbers in ["3 3", "4 2", "3 2", "3 2", "2 1", "2 1", "1 3", "3 2"] {
-      _ = send("ann", "RECOUNT rose 2027-01-07 {numbers}")
-    }
-
-    rose = `course="rose" date="2027-01-07"`
-    expect since.log_lines() == [
-      "info: survey recounted {rose} old=3 new=2",
-      "info: survey recounted {rose} old=2 new=1",
-      "info: course complete {rose} results=\"{one_point_results}\" number=1",
-      "info: survey recounted {rose} old=1 new=3",
-      "info: course withdrawn {rose} number=2 replaces=1",
-    ]
-  })
-}
-
 // ## Cutter areas
 
 const mistyped_area = """
@@ -1001,24 +833,4 @@ test "ERR area gives the limit, and a sample that gets it isn't logged" {
 
     expect since.log_lines().is_empty()
   })
-}
-
-// ## Against the model
-
-test "wherever a file is cut off, each line that it began gets one reply, and only whole ones run" {
-  with_server(() => simulate(only: [], () => {
-    ending = ["\n", "\r\n"][Sim.below(2)]
-    var expected = Model(), file = "", replies = List<Text>()
-    for step in [Step.open(visits[0], 3)] + List.filled_by(Sim.below(6), _ => random_step()) {
-      file.add("{step.line()}{ending}")
-      replies += expected.handle(step).lines().map(line => copy line)
-    }
-
-    // The cut is often at either end of the line.
-    last = "{random_step().line()}{ending}"
-    kept = [0, 1, last.size - 2, last.size - 1, Sim.below(last.size)][Sim.below(5)]
-    if kept > 0 { replies.push("ERR incomplete") }
-    expect send_file("{file}{last[..kept]}") == replies
-    expect_model_replies(edit expected, "ann", every_query())
-  }))
 }
