@@ -40,6 +40,19 @@ test "a file's last line is run if it ends, and otherwise gets ERR incomplete" {
   })
 }
 
+test "any bytes after the last newline get ERR incomplete, unless they're enough for ERR long" {
+  with_server(() => {
+    opened: Text = "OK unsampled=1 resample=-"
+    lost = "LOST rose 2027-01-07 1"
+    for ending in [" ", lost.pad_end(1_024)] {
+      expect send_file("OPEN rose 2027-01-07 1\n{ending}") == [opened, "ERR incomplete"]
+    }
+
+    expect send_file("OPEN rose 2027-01-07 1\n{lost.pad_end(1_100)}") == [opened, "ERR long"]
+    expect send("ann", "STATUS rose 2027-01-07") == opened
+  })
+}
+
 test "wherever a file is cut off, each line that it began gets one reply, and only whole ones run" {
   with_server(() => simulate(only: [], () => {
     ending = ["\n", "\r\n"][Sim.below(2)]

@@ -117,6 +117,46 @@ test "a survey that was finished by marking its extra points lost can be rid of 
   })
 }
 
+test "a survey with a mistyped date is withdrawn by adding a point, and then reported again" {
+  with_server(() => expect_session("""
+    > OPEN rose 2072-01-07 1
+    OK unsampled=1 resample=-
+    > SAMPLE rose 2072-01-07 1 1500 1420 2780 2250 1117
+    COMPLETE depth_mm=1500.0 water_mm=474.5 density_kg_m3=316 valid=1 lost=0 point_water_mm=474.5
+    > RECOUNT rose 2072-01-07 1 2
+    OK unsampled=2 resample=-
+    > OPEN R 1
+    OK unsampled=1 resample=-
+    > SAMPLE R 1 1500 1420 2780 2250 1117
+    COMPLETE depth_mm=1500.0 water_mm=474.5 density_kg_m3=316 valid=1 lost=0 point_water_mm=474.5
+    > FINISHED 0
+    OK count=3
+    number=1 course=rose date=2072-01-07 depth_mm=1500.0 water_mm=474.5 density_kg_m3=316 valid=1 lost=0
+    number=2 course=rose date=2072-01-07 state=withdrawn replaces=1
+    number=3 course=rose date=2027-01-07 depth_mm=1500.0 water_mm=474.5 density_kg_m3=316 valid=1 lost=0
+    """))
+}
+
+test "the office can tell a course with no valid point from one that's withdrawn" {
+  with_server(() => expect_session("""
+    > OPEN R 1
+    OK unsampled=1 resample=-
+    > SAMPLE R 1 1500 1420 2780 2250 1117
+    COMPLETE depth_mm=1500.0 water_mm=474.5 density_kg_m3=316 valid=1 lost=0 point_water_mm=474.5
+    > CORRECT R 1 1 LOST
+    COMPLETE depth_mm=- water_mm=- density_kg_m3=- valid=0 lost=1
+    > RECOUNT R 1 2
+    OK unsampled=2 resample=-
+    > RECOUNT R 2 1
+    COMPLETE depth_mm=- water_mm=- density_kg_m3=- valid=0 lost=1
+    > FINISHED 1
+    OK count=3
+    number=2 course=rose date=2027-01-07 depth_mm=- water_mm=- density_kg_m3=- valid=0 lost=1 replaces=1
+    number=3 course=rose date=2027-01-07 state=withdrawn replaces=2
+    number=4 course=rose date=2027-01-07 depth_mm=- water_mm=- density_kg_m3=- valid=0 lost=1 replaces=3
+    """))
+}
+
 // ## Points that crews have reported
 
 pub const recounts_over_work = """
@@ -189,6 +229,30 @@ test "a point that's marked lost and dropped keeps its sample in its history, an
       OK unsampled=4 resample=2
       """)
   })
+}
+
+test "a point that a correction reopened can't be dropped, until LOST settles it" {
+  with_server(() => expect_session("""
+    > OPEN R 2
+    OK unsampled=1,2 resample=-
+    > SAMPLE R 1 1500 1420 2780 2250 1117
+    OK unsampled=2 resample=- point_water_mm=474.5
+    > SAMPLE R 2 1600 1510 2830 2250 1117
+    COMPLETE depth_mm=1550.0 water_mm=496.9 density_kg_m3=321 valid=2 lost=0 point_water_mm=519.2
+    > CORRECT R 2 1 1600 1300 2700 2250 11170
+    RESAMPLE point=2 min_core_mm=1440
+    > RECOUNT R 2 1
+    ERR sampled
+    > LOST R 2
+    COMPLETE depth_mm=1500.0 water_mm=474.5 density_kg_m3=316 valid=1 lost=1
+    > RECOUNT R 2 1
+    COMPLETE depth_mm=1500.0 water_mm=474.5 density_kg_m3=316 valid=1 lost=0
+    > HISTORY R 2
+    OK count=3
+    point=2 version=1 state=valid depth_mm=1600 core_mm=1510 weight_g=2830 tare_g=2250 area_mm2=1117 water_mm=519.2 density_kg_m3=325
+    point=2 version=2 state=resample
+    point=2 version=3 state=lost
+    """))
 }
 
 test "a refused recount isn't logged, and its advice is to mark the points lost" {

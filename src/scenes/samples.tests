@@ -46,6 +46,29 @@ test "a core that isn't short is refused if its numbers can't be true" {
   })
 }
 
+test "SAMPLE checks its numbers before its point, and CORRECT checks its point first" {
+  with_server(() => expect_session("""
+    > OPEN R 3
+    OK unsampled=1,2,3 resample=-
+    > SAMPLE R 1 1500 1420 2780 2250 1117
+    OK unsampled=2,3 resample=- point_water_mm=474.5
+    > RECOUNT R 3 2
+    OK unsampled=2 resample=-
+    > SAMPLE R 1 1500 1420 2249 2250 1117
+    ERR underweight
+    > SAMPLE R 3 1500 1501 2780 2250 1117
+    ERR overlong
+    > CORRECT R 3 1 1500 1501 2780 2250 1117
+    ERR point
+    > SAMPLE R 3 1500 1420 2780 2250 11170
+    ERR point
+    > SAMPLE A 1 1500 1420 2780 2250 11170
+    ERR missing
+    > SAMPLE A 1 1500 1420 2780 2250 100001
+    ERR area
+    """))
+}
+
 // ## Short cores
 
 test "a short core is sent back at once, and stays on the list until a valid one arrives" {
