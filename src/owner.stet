@@ -9,7 +9,7 @@ import server/saved_state
 import ./protocol { Report }
 import ./rejection { Rejection }
 import ./replies
-import ./state { database, Finished, Outcome, State }
+import ./state { database, Row, Outcome, State }
 import ./survey { SurveyId }
 
 pub type Answer = accepted(Outcome) | rejected(Rejection)
@@ -18,7 +18,7 @@ pub shared port Reports = mailbox.Mailbox<Report, Answer>
 
 // Runs the owner until it's canceled.
 pub fn serve() {
-  var logged_count = database.state().finished_count()
+  var logged_count = database.state().row_count()
 
   // What was read at startup may never have been synced. The store accepts no report until it is.
   var is_synced = false
@@ -40,7 +40,7 @@ pub fn serve() {
 
     if answer is :accepted(:resample(point, _)) { log_resample(report.id, point) }
 
-    news = database.state().finished_after(logged_count) catch _ { panic("no row is ever removed") }
+    news = database.state().rows_after(logged_count) catch _ { panic("no row is ever removed") }
 
     for row in news {
       log_row(row)
@@ -134,12 +134,12 @@ fn log_resample(id: SurveyId, point: Int) {
   logging.log(:info, "resample requested", fields_of(id), numbers: [("point", point)])
 }
 
-fn log_row(row: Finished) {
+fn log_row(row: Row) {
   var numbers: List<(LogLine, Int)> = [("number", row.number)]
-  if row.entry.replaces is some(previous) { numbers.push(("replaces", previous)) }
+  if row.body.replaces is some(previous) { numbers.push(("replaces", previous)) }
 
   summary =
-    row.entry.results else return logging.log(:info, "course withdrawn", fields_of(row.id), numbers)
+    row.body.results else return logging.log(:info, "course withdrawn", fields_of(row.id), numbers)
   results: (LogLine, LogLine) = ("results", "{replies.of_summary(summary)}")
   logging.log(:info, "course complete", fields_of(row.id) + [results], numbers)
 }

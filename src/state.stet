@@ -26,23 +26,27 @@ pub type State {
   // Which survey each of the office's rows is for, numbered from 1 in the order that they were
   // added. The office pulls by that number, so it can't miss a survey that's reported late with an
   // earlier date.
-  finished: store.Table<Size, SurveyId, store.InMemory, FinishedIndexes> = store.Table(),
+  row_surveys: store.Table<Size, SurveyId, store.InMemory, RowIndexes> = store.Table(),
 
   // What each row says, once its survey has more than one. Until then the survey is just as it was
   // listed, so its row is read from it. That's how data from before corrections keeps its rows.
-  entries: store.Table<Size, Entry> = store.Table(),
+  row_bodies: store.Table<Size, RowBody> = store.Table(),
 }
 
 // A row with no results withdraws its survey. `replaces` is that survey's previous row.
-pub data Entry { results: Summary?, replaces: Size? }
+pub data RowBody { results: Summary?, replaces: Size? }
 
-data FinishedIndexes { survey: store.Index<SurveyId> }
+data RowIndexes { survey: store.Index<SurveyId> }
 
-FinishedIndexes is store.Indexes<Size, SurveyId> {
+RowIndexes is store.Indexes<Size, SurveyId> {
   fn add_keys(edit self, _number: Size, id: SurveyId) { @survey.add(id) }
 }
 
-pub State is store.Tables
+// These two tables are saved under their first names.
+pub State is store.Tables {
+  row_surveys as "finished"
+  row_bodies as "entries"
+}
 
 pub const database = saved_state.Database<State>.new()
 
@@ -59,27 +63,27 @@ pub State is saved_state.Stored {
       tx.keeps_rule("every version of a point is kept", points_are_kept and history_is_fixed)
     proved require kept_points
 
-    list_is_fixed = after.finished.all_old_rows(before.finished, _ => false)
-      and after.entries.all_old_rows(before.entries, _ => false)
+    list_is_fixed = after.row_surveys.all_old_rows(before.row_surveys, _ => false)
+      and after.row_bodies.all_old_rows(before.row_bodies, _ => false)
       and after.surveys.all_changes(before.surveys, (id, _, _) => {
-        number = before.last_row(id) else return true
-        after.entry(number, id) == before.entry(number, id)
+        number = before.last_row_number(id) else return true
+        after.row_body(number, id) == before.row_body(number, id)
       })
 
     kept_rows = tx.keeps_rule("a row never changes once it's listed", list_is_fixed)
     proved require kept_rows
 
     // Reading the new rows by number also finds a gap in the numbers, as a row that's none.
-    old_size = before.finished.size()
+    old_size = before.row_surveys.size()
     added = List.filled_by(
-      max(after.finished.size() - old_size, 0),
-      i => after.finished.get(old_size + 1 + i),
+      max(after.row_surveys.size() - old_size, 0),
+      i => after.row_surveys.get(old_size + 1 + i),
     )
     each_is_listed = after.surveys.all_changes(before.surveys, (id, _, _) => {
       added.count(listed => listed == id) == if after.owes_row(before, id) { 1 } else { 0 }
     })
 
-    none_is_extra = after.finished.size() >= old_size
+    none_is_extra = after.row_surveys.size() >= old_size
       and added.all(listed => listed is some(id) and after.owes_row(before, id))
     kept_list =
       tx.keeps_rule("a survey gets one row as its results change", each_is_listed and none_is_extra)
@@ -125,31 +129,31 @@ fn State.keeps_points(self, before: State, id: SurveyId, earlier: Survey, later:
   true
 }
 
-// **The finished list.** A new server starts out this way, and so does data from before
+// **The office's list.** A new server starts out this way, and so does data from before
 // corrections. The rules above say that every change keeps it so.
 spec fn State.list_is_sound(self) -> Bool {
   has_no_gaps = every number: Size {
-    (@finished.row(number) is not none) == (1 <= number <= @finished.size())
-      and if @entries.row(number) is not none { @finished.row(number) is not none }
+    (@row_surveys.row(number) is not none) == (1 <= number <= @row_surveys.size())
+      and if @row_bodies.row(number) is not none { @row_surveys.row(number) is not none }
   }
 
   lists_every_complete_survey = every id: SurveyId {
     if @is_complete(id) {
-      any number: Size { @finished.row(number) == id }
+      any number: Size { @row_surveys.row(number) == id }
     }
   }
 
   // A row that's read from its survey is that survey's only one, and doesn't withdraw it.
   saves_the_other_rows = every number: Size {
-    if @finished.row(number) is some(id) and @entries.row(number) is none {
+    if @row_surveys.row(number) is some(id) and @row_bodies.row(number) is none {
       @is_complete(id) and every other: Size {
-        if @finished.row(other) == id { other == number }
+        if @row_surveys.row(other) == id { other == number }
       }
     }
   }
 
   last_rows_are_current = every number: Size {
-    if @finished.row(number) is some(id) and @is_last_row(number, id) {
+    if @row_surveys.row(number) is some(id) and @is_last_row(number, id) {
       @entry_at(number, id).results == @results_of(id)
     }
   }
@@ -159,15 +163,15 @@ spec fn State.list_is_sound(self) -> Bool {
 
 spec fn State.is_last_row(self, number: Size, id: SurveyId) -> Bool {
   every other: Size {
-    if @finished.row(other) == id { other <= number }
+    if @row_surveys.row(other) == id { other <= number }
   }
 }
 
 // **Rows.** Each one that was listed is for the same survey, and says what it did.
 spec fn State.keeps_rows_of(self, before: State) -> Bool {
   every number: Size {
-    if before.finished.row(number) is some(id) {
-      @finished.row(number) == id and @entry_at(number, id) == before.entry_at(number, id)
+    if before.row_surveys.row(number) is some(id) {
+      @row_surveys.row(number) == id and @entry_at(number, id) == before.entry_at(number, id)
     }
   }
 }
@@ -324,8 +328,8 @@ pub inline fn State.apply(edit self, report: Report) -> Outcome {
   outcome = @act_on(report)
   prove if (old self).list_is_sound() {
     every number: Size {
-      if number > @finished.size() {
-        @finished.row(number) is none and @entries.row(number) is none
+      if number > @row_surveys.size() {
+        @row_surveys.row(number) is none and @row_bodies.row(number) is none
       }
     }
   }
@@ -358,29 +362,29 @@ pub inline fn State.outcome_if_unchanged(self, report: Report) -> Outcome? {
 }
 
 fn State.add_row(edit self, id: SurveyId, old_results: Summary?, results: Summary?) {
-  claim if (old @entries).row(@finished.size()) is none {
+  claim if (old @row_bodies).row(@row_surveys.size()) is none {
     @adds_row(old self, id, old_results, results)
   }
 
   claim identical(@surveys, old @surveys) and identical(@replaced_points, old @replaced_points)
   claim identical(@recounts, old @recounts)
 
-  number = @finished.size() + 1
-  if @last_row(id) is some(previous) {
+  number = @row_surveys.size() + 1
+  if @last_row_number(id) is some(previous) {
     // The survey's first row can no longer be read from it.
-    if not @entries.has(previous) {
-      @entries.insert(previous, Entry { results: old_results, replaces: none })
+    if not @row_bodies.has(previous) {
+      @row_bodies.insert(previous, RowBody { results: old_results, replaces: none })
     }
 
-    @entries.insert(number, Entry { results, replaces: previous })
+    @row_bodies.insert(number, RowBody { results, replaces: previous })
   }
 
-  @finished.insert(number, id)
+  @row_surveys.insert(number, id)
 }
 
 fn State.act_on(edit self, report: Report) -> Outcome {
   claim @surveys.differs_only_at(old @surveys, report.id)
-  claim identical(@finished, old @finished) and identical(@entries, old @entries)
+  claim identical(@row_surveys, old @row_surveys) and identical(@row_bodies, old @row_bodies)
   claim @archives_changes(old self)
   claim @notes_recount(old self, report.id)
 
@@ -462,7 +466,7 @@ spec fn State.tells_office(self, before: State, id: SurveyId) -> Bool {
   if @owes_row(before, id) {
     @adds_row(before, id, before.results_of(id), @results_of(id))
   } else {
-    identical(@finished, before.finished) and identical(@entries, before.entries)
+    identical(@row_surveys, before.row_surveys) and identical(@row_bodies, before.row_bodies)
   }
 }
 
@@ -475,21 +479,22 @@ spec fn State.adds_row(
   old_results: Summary?,
   results: Summary?,
 ) -> Bool {
-  added = before.finished.size() + 1
-  previous = @entries.row(@finished.size())?.replaces
+  added = before.row_surveys.size() + 1
+  previous = @row_bodies.row(@row_surveys.size())?.replaces
   names_last_row = match previous {
-    some(number) => before.finished.row(number) == id and before.is_last_row(number, id)
-    none => every number: Size { before.finished.row(number) != id }
+    some(number) => before.row_surveys.row(number) == id and before.is_last_row(number, id)
+    none => every number: Size { before.row_surveys.row(number) != id }
   }
 
-  @finished.size() == added and names_last_row and every number: Size {
-    was = before.entries.row(number)
-    @finished.row(number) == (if number == added { some(id) } else { before.finished.row(number) })
-      and @entries.row(number)
+  @row_surveys.size() == added and names_last_row and every number: Size {
+    was = before.row_bodies.row(number)
+    @row_surveys.row(number)
+        == (if number == added { some(id) } else { before.row_surveys.row(number) })
+      and @row_bodies.row(number)
         == if previous is not none and number == added {
-          some(Entry { results, replaces: previous })
+          some(RowBody { results, replaces: previous })
         } else if previous == number and was is none {
-          some(Entry { results: old_results, replaces: none })
+          some(RowBody { results: old_results, replaces: none })
         } else {
           was
         }
@@ -692,44 +697,44 @@ fn State.replaced_versions(self, id: SurveyId, number: PointNumber) -> List<Poin
   })
 }
 
-pub data Finished { number: Size, id: SurveyId, entry: Entry }
+pub data Row { number: Size, id: SurveyId, body: RowBody }
 
-pub fn State.finished_count(self) -> Size { @finished.size() }
+pub fn State.row_count(self) -> Size { @row_surveys.size() }
 
 // Returns the next page of the office's rows, which is empty once the caller has them all.
-pub fn State.finished_after(self, cursor: Size) -> List<Finished> {
-  claim succeeds == (cursor <= @finished.size())
-  claim if succeeds { result.size == min(@finished.size() - cursor, 100) }
+pub fn State.rows_after(self, cursor: Size) -> List<Row> {
+  claim succeeds == (cursor <= @row_surveys.size())
+  claim if succeeds { result.size == min(@row_surveys.size() - cursor, 100) }
 
   // The page goes on from the cursor, and each row on it says what the list does.
   claim if succeeds {
     every index, row in result {
       row.number == cursor + 1 + index
-        and @finished.row(row.number) == row.id
-        and row.entry == @entry_at(row.number, row.id)
+        and @row_surveys.row(row.number) == row.id
+        and row.body == @entry_at(row.number, row.id)
     }
   }
 
   // An office that's ahead of this server would skip rows without knowing it.
-  if cursor > @finished.size() { fail Rejection.cursor }
+  if cursor > @row_surveys.size() { fail Rejection.cursor }
 
-  List.filled_by(min(@finished.size() - cursor, page_size), i => @finished_at(cursor + 1 + i))
+  List.filled_by(min(@row_surveys.size() - cursor, page_size), i => @row_at(cursor + 1 + i))
 }
 
-fn State.finished_at(self, number: Size) -> Finished {
-  id = @finished.get(number) else panic("the finished list has no gaps")
-  Finished { number, id, entry: @entry(number, id) }
+fn State.row_at(self, number: Size) -> Row {
+  id = @row_surveys.get(number) else panic("the office's list has no gaps")
+  Row { number, id, body: @row_body(number, id) }
 }
 
 // What the row with this number says, given the survey that it's for.
-fn State.entry(self, number: Size, id: SurveyId) -> Entry {
+fn State.row_body(self, number: Size, id: SurveyId) -> RowBody {
   claim result == @entry_at(number, id)
 
-  @entries.get(number) else Entry { results: @surveys.get(id)?.results(), replaces: none }
+  @row_bodies.get(number) else RowBody { results: @surveys.get(id)?.results(), replaces: none }
 }
 
-spec fn State.entry_at(self, number: Size, id: SurveyId) -> Entry {
-  @entries.row(number) else Entry { results: @results_of(id), replaces: none }
+spec fn State.entry_at(self, number: Size, id: SurveyId) -> RowBody {
+  @row_bodies.row(number) else RowBody { results: @results_of(id), replaces: none }
 }
 
 spec fn State.results_of(self, id: SurveyId) -> Summary? {
@@ -739,11 +744,11 @@ spec fn State.results_of(self, id: SurveyId) -> Summary? {
 }
 
 // Returns none if the survey has never finished.
-fn State.last_row(self, id: SurveyId) -> Size? {
-  claim if result is some(number) { @finished.row(number) == id }
+fn State.last_row_number(self, id: SurveyId) -> Size? {
+  claim if result is some(number) { @row_surveys.row(number) == id }
   claim every other: Size {
-    if @finished.row(other) == id { result is some(number) and other <= number }
+    if @row_surveys.row(other) == id { result is some(number) and other <= number }
   }
 
-  @finished.all_with_key(it => it.survey, id).reversed().limit(1).keys().first()
+  @row_surveys.all_with_key(it => it.survey, id).reversed().limit(1).keys().first()
 }

@@ -9,15 +9,15 @@ fn tell(edit state: State, line: Str) {
   _ = state.apply(report)
 }
 
-test "finished surveys come 100 at a time" {
+test "the office's rows come 100 at a time" {
   var state = State {}
   for course in 1..=101 {
     tell(edit state, "OPEN {course} 2027-01-07 1")
     tell(edit state, "LOST {course} 2027-01-07 1")
   }
 
-  expect state.finished_after(0).map(row => row.number) == List.filled_by(100, i => i + 1)
-  expect state.finished_after(100).map(row => row.id) == [id_of("101")]
+  expect state.rows_after(0).map(row => row.number) == List.filled_by(100, i => i + 1)
+  expect state.rows_after(100).map(row => row.id) == [id_of("101")]
 }
 
 test "a page may end between a row and the one that replaces it" {
@@ -28,9 +28,8 @@ test "a page may end between a row and the one that replaces it" {
     tell(edit state, "CORRECT rose 2027-01-07 1 {version} 0 0 {version} {version} 1117")
   }
 
-  expect state.finished_after(0).size == 100
-  expect state.finished_after(100).map(row => (row.number, row.entry.replaces))
-    == [(101, some(100))]
+  expect state.rows_after(0).size == 100
+  expect state.rows_after(100).map(row => (row.number, row.body.replaces)) == [(101, some(100))]
 }
 
 test "every short core forces a resample" (measured: reading.Measurements) {
@@ -102,9 +101,9 @@ test "the store refuses a recount that forgets the point that it drops" {
 
 test "the store refuses to list a survey too soon, twice or not at all" {
   expect is_allowed(state => tell(edit state, "LOST rose 2027-01-07 2"))
-  expect not is_allowed(state => state.finished.insert(2, id_of("rose")))
-  expect not is_allowed(state => state.finished.insert(2, id_of("alta")))
-  expect not is_allowed(state => state.finished.remove(1))
+  expect not is_allowed(state => state.row_surveys.insert(2, id_of("rose")))
+  expect not is_allowed(state => state.row_surveys.insert(2, id_of("alta")))
+  expect not is_allowed(state => state.row_surveys.remove(1))
   expect not is_allowed(state => {
     _ = state.act_on(Report { id: id_of("rose"), action: :mark_lost(2) })
   })
@@ -116,7 +115,7 @@ test "the store refuses to correct a finished survey without a new row, or to ch
   expect not is_allowed(state => { _ = state.act_on(correction) })
   expect not is_allowed(state => {
     _ = state.act_on(correction)
-    state.finished.insert(2, id_of("alta"))
+    state.row_surveys.insert(2, id_of("alta"))
   })
 }
 
@@ -124,7 +123,7 @@ test "the store refuses to skip a number, where the office would stop pulling" {
   for number in [2, 3] {
     is_saved = is_allowed(state => {
       _ = state.act_on(Report { id: id_of("rose"), action: :mark_lost(2) })
-      state.finished.insert(number, id_of("rose"))
+      state.row_surveys.insert(number, id_of("rose"))
     })
 
     expect is_saved == (number == 2)

@@ -8,20 +8,20 @@ pub proof fn new_state_is_sound() {
 
 // Builds from before corrections were proved to list each complete survey once, with no gaps.
 pub proof fn old_data_is_sound(state: State) {
-  require state.replaced_points.size() == 0 and state.entries.size() == 0
+  require state.replaced_points.size() == 0 and state.row_bodies.size() == 0
   require every number: Size {
-    (state.finished.row(number) is not none) == (1 <= number <= state.finished.size())
-      and if state.finished.row(number) is some(id) { state.is_complete(id) }
+    (state.row_surveys.row(number) is not none) == (1 <= number <= state.row_surveys.size())
+      and if state.row_surveys.row(number) is some(id) { state.is_complete(id) }
   }
 
   require every id: SurveyId {
     if state.is_complete(id) {
-      any number: Size { state.finished.row(number) == id }
+      any number: Size { state.row_surveys.row(number) == id }
     }
   }
 
   require every first: Size, second: Size {
-    if state.finished.row(first) is some(id) and state.finished.row(second) == id {
+    if state.row_surveys.row(first) is some(id) and state.row_surveys.row(second) == id {
       first == second
     }
   }
@@ -39,15 +39,15 @@ proof fn list_stays_sound(before: State, after: State, id: SurveyId) {
 
   if not after.owes_row(before, id) { return }
 
-  spec added = after.finished.size()
-  prove after.finished.row(added) == id and before.finished.row(added) is none
+  spec added = after.row_surveys.size()
+  prove after.row_surveys.row(added) == id and before.row_surveys.row(added) is none
   prove after.entry_at(added, id).results == after.results_of(id)
 
   prove after.keeps_rows_of(before)
 
   // The new row takes no other survey's place as its last.
   prove every number: Size {
-    if after.finished.row(number) is some(other)
+    if after.row_surveys.row(number) is some(other)
         and other != id
         and after.is_last_row(number, other) {
       before.is_last_row(number, other)
@@ -85,7 +85,9 @@ pub proof fn versions_count_changes(
 // exceptions are the store's own checks on an index and on a key's prefix.
 pub fn send_once(edit state: State, report: Report) {
   proved require state.list_is_sound() and state.histories_are_whole()
-  proved require state.finished.size() < 1 << 56  // The next number is a Size. Memory ends first.
+
+  // The next number is a Size. Memory ends first.
+  proved require state.row_surveys.size() < 1 << 56
   claim never panics except [
     store.panic_row_is_left_out,
     store.panic_key_has_wrong_type,
@@ -111,7 +113,7 @@ pub fn send_twice(edit state: State, report: Report) -> ProofOnly<Bool> {
   prove identical(state, between)
   proof_only(
     second == first
-      and identical(state.finished, between.finished)
+      and identical(state.row_surveys, between.row_surveys)
       and every id: SurveyId { state.surveys.row(id) == between.surveys.row(id) }
   )
 }
@@ -193,7 +195,7 @@ pub fn send_while_owing(edit state: State, report: Report, owed: PointNumber) {
 }
 
 // The office pulls as README.md says, from 0 until a page is empty.
-pub fn pull_all(state: State) -> List<Finished> {
+pub fn pull_all(state: State) -> List<Row> {
   proved require state.list_is_sound()
   claim terminates
 
@@ -205,22 +207,22 @@ pub fn pull_all(state: State) -> List<Finished> {
   }
 
   // It gets every row once, in order.
-  claim succeeds and result.size == state.finished.size() and every index, row in result {
+  claim succeeds and result.size == state.row_surveys.size() and every index, row in result {
     row.number == index + 1
-      and state.finished.row(index + 1) == row.id
-      and row.entry == state.entry_at(row.number, row.id)
+      and state.row_surveys.row(index + 1) == row.id
+      and row.body == state.entry_at(row.number, row.id)
   }
 
-  var pulled = List<Finished>()
+  var pulled = List<Row>()
   loop {
-    decreases state.finished.size() - pulled.size
+    decreases state.row_surveys.size() - pulled.size
     invariant every index, row in pulled {
       row.number == index + 1
-        and state.finished.row(index + 1) == row.id
-        and row.entry == state.entry_at(row.number, row.id)
+        and state.row_surveys.row(index + 1) == row.id
+        and row.body == state.entry_at(row.number, row.id)
     }
 
-    page = state.finished_after(pulled.last()?.number else 0)
+    page = state.rows_after(pulled.last()?.number else 0)
     if page.is_empty() { return pulled }
     pulled.append(page)
   }
@@ -229,11 +231,11 @@ pub fn pull_all(state: State) -> List<Finished> {
 // STATUS, POINTS and a survey's last row all go by one number of points.
 pub fn compare_counts(state: State, id: SurveyId, last_row: Size) -> ProofOnly<Bool> {
   proved require state.list_is_sound()
-  proved require state.finished.row(last_row) == id and state.is_last_row(last_row, id)
+  proved require state.row_surveys.row(last_row) == id and state.is_last_row(last_row, id)
   claim if succeeds { result }
 
   points = state.points(id)
-  filed = state.finished_at(last_row).entry.results
+  filed = state.row_at(last_row).body.results
   status = state.progress(id)
   proof_only(
     match status {
@@ -252,7 +254,7 @@ pub fn pull_once(state: State, cursor: Size) {
   proved require state.list_is_sound()
   claim never panics
 
-  _ = state.finished_after(cursor)
+  _ = state.rows_after(cursor)
 }
 
 // Nor does reading any point's history.

@@ -42,7 +42,7 @@ fn respond(line: [u8]) -> Text {
     :status(id) => replies.of_progress(database.state().progress(id))
     :points(id) => replies.of_points(database.state().points(id))
     :history(id, number) => replies.of_points(database.state().history(id, number))
-    :finished(after) => replies.of_finished(database.state().finished_after(after))
+    :finished(after) => replies.of_rows(database.state().rows_after(after))
   }
 }
 
