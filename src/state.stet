@@ -1,4 +1,7 @@
 // The saved surveys, what each report does to them, and the rules that every change has to follow.
+//
+// A name that begins with `spec_` says for the claims what some code works out. The two are written
+// apart on purpose, so that one slip can't change both.
 part state_proofs
 
 import server/saved_state
@@ -108,7 +111,7 @@ pub State is saved_state.Stored {
 fn State.keeps_points(self, before: State, id: SurveyId, earlier: Survey, later: Survey) -> Bool {
   claim result == every number: PointNumber {
     point = earlier.kept_point(number)
-    replaced = before.count_replaced(id, number)
+    replaced = before.spec_replaced_count(id, number)
     if number <= earlier.points.size + earlier.dropped.size and later.kept_point(number) != point {
       later.points.size == earlier.points.size
         and if replaced > 0 or point is :valid(_) | :lost {
@@ -154,7 +157,7 @@ spec fn State.list_is_sound(self) -> Bool {
 
   last_rows_are_current = every number: Size {
     if @row_surveys.row(number) is some(id) and @is_last_row(number, id) {
-      @entry_at(number, id).results == @results_of(id)
+      @spec_row_body(number, id).results == @spec_results(id)
     }
   }
 
@@ -171,7 +174,8 @@ spec fn State.is_last_row(self, number: Size, id: SurveyId) -> Bool {
 spec fn State.keeps_rows_of(self, before: State) -> Bool {
   every number: Size {
     if before.row_surveys.row(number) is some(id) {
-      @row_surveys.row(number) == id and @entry_at(number, id) == before.entry_at(number, id)
+      @row_surveys.row(number) == id
+        and @spec_row_body(number, id) == before.spec_row_body(number, id)
     }
   }
 }
@@ -180,8 +184,8 @@ spec fn State.keeps_rows_of(self, before: State) -> Bool {
 spec fn State.histories_are_whole(self) -> Bool {
   every id: SurveyId, number: PointNumber, version: Size {
     (@replaced_points.row((id, number, version)) is not none)
-        == (1 <= version <= @count_replaced(id, number))
-      and if @count_replaced(id, number) > 0 {
+        == (1 <= version <= @spec_replaced_count(id, number))
+      and if @spec_replaced_count(id, number) > 0 {
         @point_at(id, number) is some(:needs_resample | :valid(_) | :lost)
       }
   }
@@ -196,14 +200,14 @@ spec fn State.keeps_versions_of(self, before: State) -> Bool {
 
 // What a point holds at this version, if it has one.
 spec fn State.held(self, id: SurveyId, number: PointNumber, version: Size) -> Point? {
-  if version < 1 or version > @version_of(id, number) { return none }
-  if version == @version_of(id, number) { return @point_at(id, number) }
+  if version < 1 or version > @spec_version(id, number) { return none }
+  if version == @spec_version(id, number) { return @point_at(id, number) }
   @replaced_points.row((id, number, version))
 }
 
-spec fn State.version_of(self, id: SurveyId, number: PointNumber) -> Int {
+spec fn State.spec_version(self, id: SurveyId, number: PointNumber) -> Int {
   point = @point_at(id, number) else return 0
-  replaced = @count_replaced(id, number)
+  replaced = @spec_replaced_count(id, number)
   if replaced > 0 or point is :valid(_) | :lost { replaced + 1 } else { 0 }
 }
 
@@ -306,7 +310,7 @@ pub inline fn State.apply(edit self, report: Report) -> Outcome {
         and @point_at(report.id, number) != point {
       report.action is :correct(_, version, _)
         and version is some(named)
-        and named == (old self).version_of(report.id, number)
+        and named == (old self).spec_version(report.id, number)
     }
   }
 
@@ -464,7 +468,7 @@ fn State.recount(edit self, id: SurveyId, from: PointCount, to: PointCount) -> P
 // A change that the office has to hear of adds a row, and no other touches the list.
 spec fn State.tells_office(self, before: State, id: SurveyId) -> Bool {
   if @owes_row(before, id) {
-    @adds_row(before, id, before.results_of(id), @results_of(id))
+    @adds_row(before, id, before.spec_results(id), @spec_results(id))
   } else {
     identical(@row_surveys, before.row_surveys) and identical(@row_bodies, before.row_bodies)
   }
@@ -506,14 +510,14 @@ spec fn State.adds_row(
 spec fn State.archives_changes(self, before: State) -> Bool {
   every id: SurveyId, number: PointNumber {
     was = before.point_at(id, number)
-    latest = before.version_of(id, number)
+    latest = before.spec_version(id, number)
     is_changed = was is not none and @point_at(id, number) != was
     is_replaced = is_changed and latest > 0
     (if is_changed {
       @point_at(id, number) is some(:needs_resample | :valid(_) | :lost)
     })
-      and @count_replaced(id, number)
-        == before.count_replaced(id, number) + (if is_replaced { 1 } else { 0 })
+      and @spec_replaced_count(id, number)
+        == before.spec_replaced_count(id, number) + (if is_replaced { 1 } else { 0 })
       and every version: Size {
         @replaced_points.row((id, number, version))
           == if is_replaced and version == latest {
@@ -548,7 +552,7 @@ spec fn State.accepts(self, report: Report) -> Bool {
       found.allows_sample(number, measured, @replaced_versions(report.id, number))
     :mark_lost(number) => found.allows_lost(number, @replaced_versions(report.id, number))
     :correct(number, version, correction) =>
-      found.allows_correction(number, version, correction, @count_replaced(report.id, number))
+      found.allows_correction(number, version, correction, @spec_replaced_count(report.id, number))
     :recount(from, to) => match @recounts.row((report.id, from, to)) {
       some(number) =>
         found.points.size == to and (from == to or number == @recounts.count_in(:under(report.id)))
@@ -628,7 +632,7 @@ pub fn State.points(self, id: SurveyId) -> List<PointVersion> {
       and every index, row in result {
         row.number == index + 1
           and row.point == saved.points[index]
-          and row.version == @version_of(id, row.number)
+          and row.version == @spec_version(id, row.number)
       }
   }
 
@@ -647,9 +651,9 @@ pub fn State.points(self, id: SurveyId) -> List<PointVersion> {
 pub inline fn State.history(self, id: SurveyId, number: PointNumber) -> List<PointVersion> {
   claim succeeds
     == (@surveys.row(id) is some(saved)
-      and (number <= saved.points.size or @version_of(id, number) > 0))
+      and (number <= saved.points.size or @spec_version(id, number) > 0))
   claim if succeeds {
-    result.size == @version_of(id, number) and every index, row in result {
+    result.size == @spec_version(id, number) and every index, row in result {
       row.number == number
         and row.version == index + 1
         and @held(id, number, row.version) == row.point
@@ -678,17 +682,17 @@ pub fn State.version(self, id: SurveyId, number: PointNumber) -> Int? {
 }
 
 fn State.replaced_count(self, id: SurveyId, number: PointNumber) -> Size {
-  claim result == @count_replaced(id, number) and result <= 1 << 50
+  claim result == @spec_replaced_count(id, number) and result <= 1 << 50
 
   @replaced_points.count_under((id, number))
 }
 
-spec fn State.count_replaced(self, id: SurveyId, number: PointNumber) -> Int {
+spec fn State.spec_replaced_count(self, id: SurveyId, number: PointNumber) -> Int {
   @replaced_points.count_in(:under((id, number)))
 }
 
 fn State.replaced_versions(self, id: SurveyId, number: PointNumber) -> List<Point> {
-  claim result.size == @count_replaced(id, number)
+  claim result.size == @spec_replaced_count(id, number)
   claim every index, point in result { @replaced_points.row((id, number, index + 1)) == point }
 
   List.filled_by(@replaced_count(id, number), index => {
@@ -711,7 +715,7 @@ pub fn State.rows_after(self, cursor: Size) -> List<Row> {
     every index, row in result {
       row.number == cursor + 1 + index
         and @row_surveys.row(row.number) == row.id
-        and row.body == @entry_at(row.number, row.id)
+        and row.body == @spec_row_body(row.number, row.id)
     }
   }
 
@@ -728,16 +732,16 @@ fn State.row_at(self, number: Size) -> Row {
 
 // What the row with this number says, given the survey that it's for.
 fn State.row_body(self, number: Size, id: SurveyId) -> RowBody {
-  claim result == @entry_at(number, id)
+  claim result == @spec_row_body(number, id)
 
   @row_bodies.get(number) else RowBody { results: @surveys.get(id)?.results(), replaces: none }
 }
 
-spec fn State.entry_at(self, number: Size, id: SurveyId) -> RowBody {
-  @row_bodies.row(number) else RowBody { results: @results_of(id), replaces: none }
+spec fn State.spec_row_body(self, number: Size, id: SurveyId) -> RowBody {
+  @row_bodies.row(number) else RowBody { results: @spec_results(id), replaces: none }
 }
 
-spec fn State.results_of(self, id: SurveyId) -> Summary? {
+spec fn State.spec_results(self, id: SurveyId) -> Summary? {
   saved = try @surveys.row(id)
   if not (saved.results() returns _) { return none }
   saved.results()

@@ -41,7 +41,7 @@ proof fn list_stays_sound(before: State, after: State, id: SurveyId) {
 
   spec added = after.row_surveys.size()
   prove after.row_surveys.row(added) == id and before.row_surveys.row(added) is none
-  prove after.entry_at(added, id).results == after.results_of(id)
+  prove after.spec_row_body(added, id).results == after.spec_results(id)
 
   prove after.keeps_rows_of(before)
 
@@ -74,10 +74,10 @@ pub proof fn versions_count_changes(
 ) {
   require before.histories_are_whole() and after.archives_changes(before)
 
-  spec was = before.version_of(id, number)
+  spec was = before.spec_version(id, number)
   spec now = after.point_at(id, number)
   spec is_uncounted = was == 0 and now is some(:unsampled | :needs_resample)
-  claim after.version_of(id, number)
+  claim after.spec_version(id, number)
     == if now == before.point_at(id, number) or is_uncounted { was } else { was + 1 }
 }
 
@@ -130,7 +130,7 @@ spec fn State.has_taken(self, report: Report) -> Bool {
     :correct(number, version, correction) => {
       named = version else return false
       current = @point_at(report.id, number) else return false
-      latest = @version_of(report.id, number)
+      latest = @spec_version(report.id, number)
       1 <= named <= latest and (named < latest or current.records(correction))
     }
     :recount(from, to) => from == to or @recounts.row((report.id, from, to)) is not none
@@ -150,7 +150,7 @@ pub fn send_first(edit state: State, report: Report) {
   if report.action is :sample(number, _) | :mark_lost(number) {
     // This is the version that holds what was sent.
     version = state.replaced_count(report.id, number) + 1
-    prove if state.version_of(report.id, number) > 0 {
+    prove if state.spec_version(report.id, number) > 0 {
       state.held(report.id, number, version) == state.point_at(report.id, number)
     }
   }
@@ -210,7 +210,7 @@ pub fn pull_all(state: State) -> List<Row> {
   claim succeeds and result.size == state.row_surveys.size() and every index, row in result {
     row.number == index + 1
       and state.row_surveys.row(index + 1) == row.id
-      and row.body == state.entry_at(row.number, row.id)
+      and row.body == state.spec_row_body(row.number, row.id)
   }
 
   var pulled = List<Row>()
@@ -219,7 +219,7 @@ pub fn pull_all(state: State) -> List<Row> {
     invariant every index, row in pulled {
       row.number == index + 1
         and state.row_surveys.row(index + 1) == row.id
-        and row.body == state.entry_at(row.number, row.id)
+        and row.body == state.spec_row_body(row.number, row.id)
     }
 
     page = state.rows_after(pulled.last()?.number else 0)
