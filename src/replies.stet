@@ -1,7 +1,7 @@
 // The words of each reply. A reply's first word says what kind it is, and the rest is NAME=VALUE.
 import ./reading { Density, Measurements, Tenths }
 import ./rejection { Rejection }
-import ./state { Row, Outcome, PointVersion }
+import ./state { Outcome, PointVersion, Row }
 import ./survey { Point, Progress, Summary }
 
 pub fn of_outcome(outcome: Outcome) -> Text {
@@ -32,10 +32,10 @@ pub fn of_points(rows: [PointVersion]) -> Text {
 
 pub fn of_rows(page: [Row]) -> Text {
   var reply = "OK count={page.size}"
-  for Row { number, id, body: entry } in page {
+  for Row { number, id, body } in page {
     reply.add("\nnumber={number} course={id.course} date={id.date} ")
-    reply.add(if entry.results is some(summary) { of_summary(summary) } else { "state=withdrawn" })
-    if entry.replaces is some(previous) { reply.add(" replaces={previous}") }
+    reply.add(if body.results is some(summary) { of_summary(summary) } else { "state=withdrawn" })
+    if body.replaces is some(previous) { reply.add(" replaces={previous}") }
   }
 
   reply
