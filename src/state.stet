@@ -2,7 +2,7 @@
 //
 // A name that begins with `spec_` says for the claims what some code works out. The two are written
 // apart on purpose, so that one slip can't change both.
-part state/office, state_proofs
+part state/office, state/versions, state_proofs
 
 import server/saved_state
 import server/store
@@ -119,43 +119,6 @@ fn State.keeps_points(self, before: State, id: SurveyId, earlier: Survey, later:
   }
 
   true
-}
-
-// **Histories.** A point's replaced versions are numbered from 1, with no gaps.
-spec fn State.histories_are_whole(self) -> Bool {
-  every id: SurveyId, number: PointNumber, version: Size {
-    (@replaced_points.row((id, number, version)) is not none)
-        == (1 <= version <= @spec_replaced_count(id, number))
-      and if @spec_replaced_count(id, number) > 0 {
-        @point_at(id, number) is some(:needs_resample | :valid(_) | :lost)
-      }
-  }
-}
-
-// Each version that a point had is still there, under the same number.
-spec fn State.keeps_versions_of(self, before: State) -> Bool {
-  every id: SurveyId, number: PointNumber, version: Size {
-    if before.held(id, number, version) is some(point) { @held(id, number, version) == point }
-  }
-}
-
-// What a point holds at this version, if it has one.
-spec fn State.held(self, id: SurveyId, number: PointNumber, version: Size) -> Point? {
-  if version < 1 or version > @spec_version(id, number) { return none }
-  if version == @spec_version(id, number) { return @point_at(id, number) }
-  @replaced_points.row((id, number, version))
-}
-
-spec fn State.spec_version(self, id: SurveyId, number: PointNumber) -> Int {
-  point = @point_at(id, number) else return 0
-  replaced = @spec_replaced_count(id, number)
-  if replaced > 0 or point is :valid(_) | :lost { replaced + 1 } else { 0 }
-}
-
-// This has dropped points too, so the rules on versions cover them.
-spec fn State.point_at(self, id: SurveyId, number: PointNumber) -> Point? {
-  saved = try @surveys.row(id)
-  saved.kept_point(number)
 }
 
 // **Light samples.** No point in snow of 300 mm or more becomes valid at under 20 kg/m3. This is a
@@ -331,23 +294,6 @@ fn State.act_on(edit self, report: Report) -> Outcome {
   }
 }
 
-// Saves a survey in which only this point may have changed, and keeps the version that it replaces.
-fn State.save_point(edit self, id: SurveyId, number: PointNumber, later: Survey) {
-  proved require @surveys.row(id) is some(saved)
-    and later.points.get(number - 1) is some(point)
-    and point is not :unsampled
-    and later.is_changed_only_at(saved, number, point)
-  claim succeeds and @archives_changes(old self)
-
-  earlier = @surveys.get(id) else panic("the survey was just read")
-  if earlier == later { return }  // The store saves any row that's put, even if it's as it was.
-
-  replaced = earlier.point(number)
-  version = replaced.version(@replaced_count(id, number))
-  if version > 0 { @replaced_points.insert((id, number, version), replaced) }
-  @surveys.put(id, later)
-}
-
 fn outcome_of(verdict: Verdict, number: PointNumber, later: Survey) -> Outcome {
   match verdict {
     :valid(kept) => :sampled(kept.water(), later.progress())
@@ -378,30 +324,6 @@ fn State.recount(edit self, id: SurveyId, from: PointCount, to: PointCount) -> P
   @surveys.put(id, found)
   @recounts.insert((id, from, to), latest + 1)
   found.progress()
-}
-
-// A point that changes puts its version, if it has one, at the end of its history. No other history
-// changes, and no point is removed or goes back to unsampled.
-spec fn State.archives_changes(self, before: State) -> Bool {
-  every id: SurveyId, number: PointNumber {
-    was = before.point_at(id, number)
-    latest = before.spec_version(id, number)
-    is_changed = was is not none and @point_at(id, number) != was
-    is_replaced = is_changed and latest > 0
-    (if is_changed {
-      @point_at(id, number) is some(:needs_resample | :valid(_) | :lost)
-    })
-      and @spec_replaced_count(id, number)
-        == before.spec_replaced_count(id, number) + (if is_replaced { 1 } else { 0 })
-      and every version: Size {
-        @replaced_points.row((id, number, version))
-          == if is_replaced and version == latest {
-            was
-          } else {
-            before.replaced_points.row((id, number, version))
-          }
-      }
-  }
 }
 
 // A change to a survey's number of points is kept as its next recount. Nothing else is, and none is
@@ -495,83 +417,4 @@ pub fn State.progress(self, id: SurveyId) -> Progress {
   found.progress()
 }
 
-// What a point held at one of its versions.
-pub data PointVersion { number: PointNumber, version: Size, point: Point }
-
-// Returns each point's current version, in order.
-pub fn State.points(self, id: SurveyId) -> List<PointVersion> {
-  claim succeeds == (@surveys.row(id) is not none)
-  claim if succeeds {
-    @surveys.row(id) is some(saved)
-      and result.size == saved.points.size
-      and every index, row in result {
-        row.number == index + 1
-          and row.point == saved.points[index]
-          and row.version == @spec_version(id, row.number)
-      }
-  }
-
-  found = @surveys.get(id) else fail Rejection.missing
-  List.filled_by(found.points.size, index => {
-    point = found.points[index]
-    PointVersion {
-      number: index + 1,
-      version: point.version(@replaced_count(id, index + 1)),
-      point,
-    }
-  })
-}
-
-// Returns a point's versions, from 1. A dropped point keeps any that it had.
-pub inline fn State.history(self, id: SurveyId, number: PointNumber) -> List<PointVersion> {
-  claim succeeds
-    == (@surveys.row(id) is some(saved)
-      and (number <= saved.points.size or @spec_version(id, number) > 0))
-  claim if succeeds {
-    result.size == @spec_version(id, number) and every index, row in result {
-      row.number == number
-        and row.version == index + 1
-        and @held(id, number, row.version) == row.point
-    }
-  }
-
-  found = @surveys.get(id) else fail Rejection.missing
-  current = found.kept_point(number)
-  var points = @replaced_versions(id, number)
-  if current.version(points.size) > 0 { points.push(current) }
-  if points.is_empty() and number > found.points.size { fail Rejection.point }
-  List.filled_by(points.size, index => PointVersion {
-    number,
-    version: index + 1,
-    point: points[index],
-  })
-}
-
 pub fn State.point_count(self, id: SurveyId) -> Int? { @surveys.get(id)?.points.size }
-
-// Returns none if there's no such survey or point.
-pub fn State.version(self, id: SurveyId, number: PointNumber) -> Int? {
-  found = try @surveys.get(id)
-  point = try found.points.get(number - 1)
-  point.version(@replaced_count(id, number))
-}
-
-fn State.replaced_count(self, id: SurveyId, number: PointNumber) -> Size {
-  claim result == @spec_replaced_count(id, number) and result <= 1 << 50
-
-  @replaced_points.count_under((id, number))
-}
-
-spec fn State.spec_replaced_count(self, id: SurveyId, number: PointNumber) -> Int {
-  @replaced_points.count_in(:under((id, number)))
-}
-
-fn State.replaced_versions(self, id: SurveyId, number: PointNumber) -> List<Point> {
-  claim result.size == @spec_replaced_count(id, number)
-  claim every index, point in result { @replaced_points.row((id, number, index + 1)) == point }
-
-  List.filled_by(@replaced_count(id, number), index => {
-    prove if @histories_are_whole() { @replaced_points.row((id, number, index + 1)) is not none }
-    @replaced_points.get((id, number, index + 1)) else panic("a point's history has no gaps")
-  })
-}
