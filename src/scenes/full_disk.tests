@@ -71,6 +71,28 @@ test "on a full disk, a recount is refused and not logged, unless it changes not
   })
 }
 
+test "a report is logged as unsaved if it gets ERR full or ERR down, and not if it's answered" {
+  with_server(() => {
+    _ = send("ann", "OPEN rose 2027-01-07 1")
+    _ = send("ann", "SAMPLE rose 2027-01-07 1 9000 100 2300 2250 1117")
+
+    // The store can't undo the first write, and then turns every change away without running it.
+    scenarios.main_host().edit_disk(disk => { disk.max_file_size = 0 })
+    for (session, unsaved_count, resample_count) in [
+      ("> LOST R 1\nERR down", 1, 0),
+      ("> LOST R 1\nERR full", 1, 0),
+      ("> OPEN R 2\nERR conflict", 0, 0),
+      ("> SAMPLE R 1 9000 100 2300 2250 1117\nRESAMPLE point=1 min_core_mm=8100", 0, 1),
+    ] {
+      since = checkpoint()
+      expect_session(session)
+      lines = since.log_lines()
+      expect lines.count(line => line.starts_with("error: can't save a report ")) == unsaved_count
+      expect lines.count(line => line.starts_with("info: resample requested ")) == resample_count
+    }
+  })
+}
+
 // ## After a restart
 
 test "a saved sample isn't called unrecorded after a restart on a disk that's still full" {
@@ -115,7 +137,9 @@ test "a sample that's read back but was never synced isn't acknowledged until th
     set_disk_fault(:full)
     start([])
     expect send("office", "FINISHED 0") == one_point_listed
+    since = checkpoint()
     expect send("ann again", point_1_sample).starts_with("ERR down ")
+    expect since.was_logged("can't save a report")
 
     set_disk_fault(:ok)
     wait(1m)
