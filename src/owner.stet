@@ -6,11 +6,10 @@ import tasks
 import server/mailbox
 import server/rules
 import server/saved_state
+import ./logbook { Logbook }
 import ./protocol { Report }
 import ./rejection { Rejection }
-import ./replies
-import ./state { database, Row, Outcome, State }
-import ./survey { SurveyId }
+import ./state { database, Outcome, State }
 
 pub type Answer = accepted(Outcome) | rejected(Rejection)
 
@@ -18,35 +17,17 @@ pub shared port Reports = mailbox.Mailbox<Report, Answer>
 
 // Runs the owner until it's canceled.
 pub fn serve() {
-  var logged_count = database.state().row_count()
+  var log = Logbook(database.state())
 
   // What was read at startup may never have been synced. The store accepts no report until it is.
   var is_synced = false
   mailbox.serve(Reports, report => {
-    // Corrections, recounts and rows go by what's saved, and not by the answer, so a repeat isn't
-    // logged again.
-    old_version = corrected_version(report)
-    old_count = recounted_size(report)
+    before = database.state()  // It's held through the save, for the log to compare with.
     answer = handle(report, is_synced)
-    if answer is :accepted(_) { is_synced = true }
+    outcome = if answer is :accepted(acknowledged) { some(acknowledged) } else { none }
+    if outcome is not none { is_synced = true }
 
-    if corrected_version(report) is some((point, version)) and old_version != (point, version) {
-      log_correction(report.id, point, version)
-    }
-
-    if old_count is some(from) and recounted_size(report) is some(to) and to != from {
-      log_recount(report.id, from, to)
-    }
-
-    if answer is :accepted(:resample(point, _)) { log_resample(report.id, point) }
-
-    news = database.state().rows_after(logged_count) catch _ { panic("no row is ever removed") }
-
-    for row in news {
-      log_row(row)
-      logged_count = row.number
-    }
-
+    log.record(report, outcome, before, database.state())
     answer
   })
 }
@@ -106,44 +87,4 @@ fn save(report: Report) -> Outcome {
   }
 
   database.change(rules.no_caller(), (draft, _) => draft.apply(report))
-}
-
-// If the report is a correction, returns its point and the version that's saved there.
-fn corrected_version(report: Report) -> (Int, Int)? {
-  :correct(point, _, _) = report.action else return none
-  (point, try database.state().version(report.id, point))
-}
-
-// If the report is a recount, returns the number of points that's saved for its survey.
-fn recounted_size(report: Report) -> Int? {
-  if report.action is :recount(..) { database.state().point_count(report.id) } else { none }
-}
-
-fn log_correction(id: SurveyId, point: Int, version: Int) {
-  logging.log(:info, "point corrected", fields_of(id), numbers: [
-    ("point", point),
-    ("version", version),
-  ])
-}
-
-fn log_recount(id: SurveyId, from: Int, to: Int) {
-  logging.log(:info, "survey recounted", fields_of(id), numbers: [("old", from), ("new", to)])
-}
-
-fn log_resample(id: SurveyId, point: Int) {
-  logging.log(:info, "resample requested", fields_of(id), numbers: [("point", point)])
-}
-
-fn log_row(row: Row) {
-  var numbers: List<(LogLine, Int)> = [("number", row.number)]
-  if row.body.replaces is some(previous) { numbers.push(("replaces", previous)) }
-
-  summary =
-    row.body.results else return logging.log(:info, "course withdrawn", fields_of(row.id), numbers)
-  results: (LogLine, LogLine) = ("results", "{replies.of_summary(summary)}")
-  logging.log(:info, "course complete", fields_of(row.id) + [results], numbers)
-}
-
-fn fields_of(id: SurveyId) -> List<(LogLine, LogLine)> {
-  [("course", "{id.course}"), ("date", "{id.date}")]
 }

@@ -58,5 +58,3 @@ pub fn State.progress(self, id: SurveyId) -> Progress {
   found = @surveys.get(id) else fail Rejection.missing
   found.progress()
 }
-
-pub fn State.point_count(self, id: SurveyId) -> Int? { @surveys.get(id)?.points.size }

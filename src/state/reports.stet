@@ -172,6 +172,28 @@ fn State.recount(edit self, id: SurveyId, from: PointCount, to: PointCount) -> P
   found.progress()
 }
 
+// A change to what a crew had reported earlier. `version` is the point's new one.
+pub type Amendment =
+  | corrected(point: PointNumber, version: Int)
+  | recounted(from: PointCount, to: PointCount)
+
+// What this report has amended since an earlier state. That's none for a repeat or a refusal.
+pub fn State.amendment_since(self, before: State, report: Report) -> Amendment? {
+  match report.action {
+    :correct(point, _, _) => {
+      replaced = @replaced_count(report.id, point)
+      if replaced == before.replaced_count(report.id, point) { return none }
+      :corrected(point, replaced + 1)
+    }
+    :recount(from, to) => {
+      key = (report.id, from, to)
+      if before.recounts.has(key) or not @recounts.has(key) { return none }
+      :recounted(from, to)
+    }
+    :open(_) | :sample(..) | :mark_lost(_) => none
+  }
+}
+
 // ## The spec of a report
 
 spec fn State.accepts(self, report: Report) -> Bool {

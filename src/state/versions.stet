@@ -56,13 +56,6 @@ pub inline fn State.history(self, id: SurveyId, number: PointNumber) -> List<Poi
   })
 }
 
-// Returns none if there's no such survey or point.
-pub fn State.version(self, id: SurveyId, number: PointNumber) -> Int? {
-  found = try @surveys.get(id)
-  point = try found.points.get(number - 1)
-  point.version(@replaced_count(id, number))
-}
-
 fn State.replaced_count(self, id: SurveyId, number: PointNumber) -> Size {
   claim result == @spec_replaced_count(id, number) and result <= 1 << 50
 
