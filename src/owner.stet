@@ -1,5 +1,6 @@
-// The task that owns every survey's points and resample requests. It takes the crews' reports in
-// the order that they arrive, and saves each one before it answers or looks at the next.
+// The task that owns every survey's points and resample requests. It takes the crews' reports one
+// at a time, in the order that they arrive. It acknowledges one once it's saved, or, if the store
+// has no room, once it's sure that the report changes nothing in what's already on disk.
 import error
 import logging
 import tasks
@@ -10,6 +11,9 @@ import ./logbook { Logbook }
 import ./protocol { Report }
 import ./rejection { Rejection }
 import ./state { database, Outcome, State }
+
+// The store fails with HTTP's "Insufficient Storage" when the disk or the memory is full.
+const no_room_status = 507
 
 pub type Answer = accepted(Outcome) | rejected(Rejection)
 
@@ -65,20 +69,23 @@ fn handle(report: Report, is_synced: Bool) -> Answer {
   :accepted(outcome)
 }
 
+// A store with no room may turn a change away without running it, even one that needs no room. Such
+// a report is then tried on the saved state, which gives a refusal its own reason, and a repeat its
+// outcome.
 fn save_or_recall(report: Report, is_synced: Bool) -> Outcome fails Rejection {
   save(report) catch error.Error(failure) {
-    if failure.status != 507 { fail log_unsaved(failure, :down) }
+    var reason = Rejection.down
+    if failure.status == no_room_status {
+      match database.state().outcome_if_unchanged(report) {
+        some(outcome) if is_synced => return outcome
+        some(_) => {}  // It's recorded, but a power failure might yet lose it.
+        none => reason = :full
+      }
+    }
 
-    // A store with no room may turn a change away without running it, even one that needs none.
-    outcome = database.state().outcome_if_unchanged(report) else fail log_unsaved(failure, :full)
-    if not is_synced { fail log_unsaved(failure, :down) }
-    outcome
+    logging.error("can't save a report", [("why", "{failure}")])
+    fail reason
   }
-}
-
-fn log_unsaved(failure: error.Error, reason: Rejection) -> Rejection {
-  logging.error("can't save a report", [("why", "{failure}")])
-  reason
 }
 
 fn save(report: Report) -> Outcome {
