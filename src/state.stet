@@ -3,7 +3,7 @@
 //
 // A name that begins with `spec_` says for the claims what some code works out. The two are written
 // apart on purpose, so that one slip can't change both.
-part state/reports, state/versions, state/office, state/rules, state_proofs
+part state/reports, state/versions, state/office, state/rules, state/proofs
 
 import server/saved_state
 import server/store

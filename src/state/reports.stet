@@ -8,7 +8,7 @@ pub type Outcome =
   | resample(point: PointNumber, shortest_core: reading.Millimetres)
 
 // Sending a report twice does no harm, so a crew whose reply was lost can send it again. It's
-// inline, like `history`, so that state_proofs.stet can show that it doesn't panic.
+// inline, like `history`, so that proofs.stet can show that it doesn't panic.
 pub inline fn State.apply(edit self, report: Report) -> Outcome {
   spec earlier = (old @surveys).row(report.id)
 
@@ -94,7 +94,7 @@ pub inline fn State.apply(edit self, report: Report) -> Outcome {
 }
 
 // Answers a report without saving it, or returns none if it has something to save. It's inline for
-// state_proofs.stet too.
+// proofs.stet too.
 pub inline fn State.outcome_if_unchanged(self, report: Report) -> Outcome? {
   claim succeeds == @accepts(report)
   claim if succeeds and result is some(outcome) {

@@ -1,6 +1,8 @@
-// Rules that take more than one call to state. Each function plays a crew or the office, and its
+// Rules that take more than one call to state. Each function is named for what it shows, and its
 // claims are proved for every state and report. The server calls none of them.
 part of state
+
+// ## The list and the histories start out sound, and stay so
 
 pub proof fn new_state_is_sound() {
   claim State {}.list_is_sound() and State {}.histories_are_whole()
@@ -81,28 +83,11 @@ pub proof fn versions_count_changes(
     == if now == before.point_at(id, number) or is_uncounted { was } else { was + 1 }
 }
 
-// A claim on `apply` says nothing about a call that panics, so this rules those out. The
-// exceptions are the store's own checks on an index and on a key's prefix.
-pub fn send_once(edit state: State, report: Report) {
-  proved require state.list_is_sound() and state.histories_are_whole()
-
-  // The next number is a Size. Memory ends first.
-  proved require state.row_surveys.size() < 1 << 56
-  claim never panics except [
-    store.panic_row_is_left_out,
-    store.panic_key_has_wrong_type,
-    store.panic_index_is_not_built,
-    store.panic_too_many_rows,
-    store.RawIndexes.check_has_all_entries,
-    store.Range.bounds,
-  ]
-
-  _ = state.apply(report)
-}
+// ## Repeats
 
 // A crew whose reply was lost sends its report again. It's accepted, it changes nothing, and the
 // crew gets the answer that it missed.
-pub fn send_twice(edit state: State, report: Report) -> ProofOnly<Bool> {
+pub fn repeat_gets_the_same_answer(edit state: State, report: Report) -> ProofOnly<Bool> {
   claim succeeds and result
 
   first = state.apply(report) catch _ { return proof_only(true) }
@@ -110,16 +95,51 @@ pub fn send_twice(edit state: State, report: Report) -> ProofOnly<Bool> {
   prove state.accepts(report)
   second = state.apply(report)
   prove state.surveys.row(report.id) == between.surveys.row(report.id)
-  prove identical(state, between)
-  proof_only(
-    second == first
-      and identical(state.row_surveys, between.row_surveys)
-      and every id: SurveyId { state.surveys.row(id) == between.surveys.row(id) }
-  )
+  proof_only(second == first and identical(state, between))
 }
 
-// **Late repeats.** An acknowledged report has been taken, it stays taken whatever other reports
-// come, and sending it then changes nothing. The next three functions say those in turn.
+// **Late repeats.** An accepted report has been taken, it stays taken whatever other reports come,
+// and sending it then changes nothing. This function and the next two say those in turn.
+pub fn accepted_report_is_taken(edit state: State, report: Report) {
+  claim if succeeds { state.has_taken(report) }
+
+  _ = state.apply(report)
+  if report.action is :sample(number, _) | :mark_lost(number) {
+    // This is the version that holds what was sent.
+    version = state.replaced_count(report.id, number) + 1
+    prove if state.spec_version(report.id, number) > 0 {
+      state.held(report.id, number, version) == state.point_at(report.id, number)
+    }
+  }
+}
+
+pub fn taken_report_stays_taken(edit state: State, report: Report, other: Report) {
+  proved require state.has_taken(report)
+  claim state.has_taken(report)
+
+  _ = state.apply(other)
+}
+
+pub fn taken_report_changes_nothing(edit state: State, report: Report) {
+  proved require state.has_taken(report)
+  claim identical(state, old state)
+
+  // So on a full disk it's never found to have something to save, which is what gets ERR full.
+  claim if succeeds { (old state).outcome_if_unchanged(report) is not none }
+
+  if report.action is :sample(number, _) | :mark_lost(number) {
+    replaced = state.replaced_versions(report.id, number)
+    prove every version: Size {
+      if state.held(report.id, number, version) is some(point) {
+        state.point_at(report.id, number) == point or replaced.get(version - 1) == point
+      }
+    }
+  }
+
+  _ = state.apply(report)
+}
+
+// Whether the state bears the mark of this report, so that it would know a repeat.
 spec fn State.has_taken(self, report: Report) -> Bool {
   match report.action {
     :open(_) => @point_at(report.id, 1) is not none
@@ -143,47 +163,10 @@ spec fn State.has_held(self, id: SurveyId, number: PointNumber, sent: Correction
   }
 }
 
-pub fn send_first(edit state: State, report: Report) {
-  claim if succeeds { state.has_taken(report) }
-
-  _ = state.apply(report)
-  if report.action is :sample(number, _) | :mark_lost(number) {
-    // This is the version that holds what was sent.
-    version = state.replaced_count(report.id, number) + 1
-    prove if state.spec_version(report.id, number) > 0 {
-      state.held(report.id, number, version) == state.point_at(report.id, number)
-    }
-  }
-}
-
-pub fn send_another(edit state: State, report: Report, other: Report) {
-  proved require state.has_taken(report)
-  claim state.has_taken(report)
-
-  _ = state.apply(other)
-}
-
-pub fn send_late(edit state: State, report: Report) {
-  proved require state.has_taken(report)
-  claim identical(state, old state)
-
-  // So on a full disk it's never found to have something to save, which is what gets ERR full.
-  claim if succeeds { (old state).outcome_if_unchanged(report) is not none }
-
-  if report.action is :sample(number, _) | :mark_lost(number) {
-    replaced = state.replaced_versions(report.id, number)
-    prove every version: Size {
-      if state.held(report.id, number, version) is some(point) {
-        state.point_at(report.id, number) == point or replaced.get(version - 1) == point
-      }
-    }
-  }
-
-  _ = state.apply(report)
-}
+// ## What the crews and the office can rely on
 
 // A course that owes a resample can only be finished by a report on that very point.
-pub fn send_while_owing(edit state: State, report: Report, owed: PointNumber) {
+pub fn owed_resample_keeps_survey_open(edit state: State, report: Report, owed: PointNumber) {
   proved require state.surveys.row(report.id) is some(saved)
     and saved.points.get(owed - 1) is some(:needs_resample)
   claim if state.is_complete(report.id) {
@@ -195,7 +178,7 @@ pub fn send_while_owing(edit state: State, report: Report, owed: PointNumber) {
 }
 
 // The office pulls as README.md says, from 0 until a page is empty.
-pub fn pull_all(state: State) -> List<Row> {
+pub fn pulling_gets_every_row_once(state: State) -> List<Row> {
   proved require state.list_is_sound()
   claim terminates
 
@@ -229,7 +212,7 @@ pub fn pull_all(state: State) -> List<Row> {
 }
 
 // STATUS, POINTS and a survey's last row all go by one number of points.
-pub fn compare_counts(state: State, id: SurveyId, last_row: Size) -> ProofOnly<Bool> {
+pub fn views_agree_on_point_count(state: State, id: SurveyId, last_row: Size) -> ProofOnly<Bool> {
   proved require state.list_is_sound()
   proved require state.row_surveys.row(last_row) == id and state.is_last_row(last_row, id)
   claim if succeeds { result }
@@ -249,8 +232,29 @@ pub fn compare_counts(state: State, id: SurveyId, last_row: Size) -> ProofOnly<B
   )
 }
 
+// ## No request panics
+
+// A claim on `apply` says nothing about a call that panics, so this rules those out. The
+// exceptions are the store's own checks on an index and on a key's prefix.
+pub fn report_never_panics(edit state: State, report: Report) {
+  proved require state.list_is_sound() and state.histories_are_whole()
+
+  // The next number is a Size. Memory ends first.
+  proved require state.row_surveys.size() < 1 << 56
+  claim never panics except [
+    store.panic_row_is_left_out,
+    store.panic_key_has_wrong_type,
+    store.panic_index_is_not_built,
+    store.panic_too_many_rows,
+    store.RawIndexes.check_has_all_entries,
+    store.Range.bounds,
+  ]
+
+  _ = state.apply(report)
+}
+
 // No cursor makes a pull panic.
-pub fn pull_once(state: State, cursor: Size) {
+pub fn pull_never_panics(state: State, cursor: Size) {
   proved require state.list_is_sound()
   claim never panics
 
@@ -258,7 +262,7 @@ pub fn pull_once(state: State, cursor: Size) {
 }
 
 // Nor does reading any point's history.
-pub fn read_history(state: State, id: SurveyId, number: PointNumber) {
+pub fn history_never_panics(state: State, id: SurveyId, number: PointNumber) {
   proved require state.histories_are_whole()
   claim never panics except [store.Range.bounds]
 
