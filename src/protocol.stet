@@ -4,7 +4,7 @@ must not panic
 import time
 import ./reading { Grams, Measurements, Millimetres, SquareMillimetres }
 import ./rejection { Rejection }
-import ./survey { Correction, CourseName, PointCount, PointNumber, SurveyId }
+import ./survey { CourseName, Observation, PointCount, PointNumber, SurveyId }
 
 pub type Request =
   | report(Report)
@@ -21,7 +21,7 @@ pub type Action =
   | open(PointCount)
   | sample(PointNumber, Measurements)
   | mark_lost(PointNumber)
-  | correct(point: PointNumber, version: Int?, correction: Correction)
+  | correct(point: PointNumber, version: Int?, observation: Observation)
   | recount(from: PointCount, to: PointCount)
 
 pub fn parse(line: [u8]) -> Request fails Rejection {

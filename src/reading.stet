@@ -7,7 +7,14 @@ import ./rejection { Rejection }
 // These are far beyond any snowpack or tube, and are only here to keep the arithmetic in range.
 pub type Millimetres = Int where 0 <= it <= 100_000
 pub type Grams = Int where 0 <= it <= 1_000_000
+
+// An area has two limits, and either gives ERR area. This wide one is checked as a line is read,
+// so it binds every request, even a short core or a repeat. Saved data may hold any area within it.
 pub type SquareMillimetres = Int where 1 <= it <= 100_000
+
+// No tube's cutter is larger than this. It's checked last, by `check_as_new_sample`, so it binds
+// only a sample that's about to become a point's next version.
+const max_new_sample_area = 10_000
 
 // A depth of snow or of water, in tenths of a millimetre.
 pub type Tenths = Int where 0 <= it <= 1_000_000
@@ -23,9 +30,6 @@ const tenths_per_gram = 10_000
 // dusting may be too light for the scale.
 const min_density = 20
 const min_depth_for_density = 300
-
-// No tube's cutter is larger than this. SquareMillimetres allows more, which saved data may hold.
-const max_cutter_area = 10_000
 
 // The numbers as the crew sent them. `weight` is the tube with its core, and `tare` is the tube.
 pub data Measurements {
@@ -78,11 +82,18 @@ pub fn Reading.new(measured: Measurements) -> Reading fails Rejection {
   Reading { measured }
 }
 
+// Refuses a reading that's possible, but is surely a typo. Saved data may hold one, which is why
+// `Reading.new` lets it through.
+pub fn Reading.check_as_new_sample(self) fails Rejection {
+  if @is_wide() { fail Rejection.area }
+  if @is_light() { fail Rejection.light }
+}
+
 // Whether its area is too large for a cutter, as when a digit is added.
-pub fn Reading.is_wide(self) -> Bool { @measured.cutter_area > max_cutter_area }
+fn Reading.is_wide(self) -> Bool { @measured.cutter_area > max_new_sample_area }
 
 // Whether it weighs too little for its depth, as when the tare is typed twice.
-pub fn Reading.is_light(self) -> Bool {
+fn Reading.is_light(self) -> Bool {
   claim result == not @measured.are_dense_enough()
 
   // A gram in each cubic millimetre is 1,000,000 kg/m3.

@@ -11,7 +11,7 @@ import ./protocol { Action, Report }
 import ./reading
 import ./rejection { Rejection }
 import ./survey {
-  Correction, Point, PointCount, PointNumber, Progress, Summary, Survey, SurveyId, Verdict,
+  Observation, Point, PointCount, PointNumber, Progress, Summary, Survey, SurveyId, Verdict,
 }
 
 pub type State {

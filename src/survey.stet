@@ -33,14 +33,14 @@ pub fn Point.version(self, replaced_count: Size) -> Int {
   if replaced_count == 0 and not @is_settled() { 0 } else { replaced_count + 1 }
 }
 
-// What a crew says that a point should hold.
-pub type Correction = sample(Measurements) | lost
+// What a crew says that a point should hold, in a first report or in a correction.
+pub type Observation = sample(Measurements) | lost
 
 // A short core's numbers aren't kept, so one is as good as another.
-fn Point.holds(self, correction: Correction) -> Bool {
-  claim result == @records(correction)
+fn Point.holds(self, observation: Observation) -> Bool {
+  claim result == @records(observation)
 
-  match correction {
+  match observation {
     :sample(measured) if measured.is_short() => self is :needs_resample
     :sample(measured) => self is :valid(kept) and kept.measured == measured
     :lost => self is :lost
@@ -140,7 +140,8 @@ pub fn Survey.sample(
   claim if succeeds { @records(old self, number, :sample(measured)) }
   claim if fails { self == old self }
 
-  // No new sample passes deep snow off as dry ground. Water is in tenths of a millimetre.
+  // No new sample passes deep snow off as dry ground. At 20 kg/m3, snow melts to a fiftieth of its
+  // depth, and water is in tenths of a millimetre, so that's 10 * depth / 50.
   claim if succeeds and result is :valid(used) and self != old self and measured.depth >= 300 {
     used.water() >= measured.depth / 5
   }
@@ -151,7 +152,7 @@ pub fn Survey.sample(
   }
 
   verdict = judge(measured)
-  @set(number, verdict.point(), replaced)
+  @fill_unless_settled(number, verdict.point(), replaced)
   verdict
 }
 
@@ -160,7 +161,7 @@ pub fn Survey.mark_lost(edit self, number: PointNumber, replaced: [Point]) fails
   claim if succeeds { @is_changed_only_at(old self, number, :lost) }
   claim if fails { self == old self }
 
-  @set(number, :lost, replaced)
+  @fill_unless_settled(number, :lost, replaced)
 }
 
 // `version` is the one that the crew means to replace. Repeating a correction succeeds, whatever
@@ -169,28 +170,29 @@ pub fn Survey.correct(
   edit self,
   number: PointNumber,
   version: Int?,
-  correction: Correction,
+  observation: Observation,
   replaced_count: Size,
 ) -> Verdict fails Rejection {
-  claim if succeeds { result.answers(correction) }
-  claim succeeds == (old self).allows_correction(number, version, correction, replaced_count)
-  claim if succeeds { @records(old self, number, correction) }
+  claim if succeeds { result.answers(observation) }
+  claim succeeds == (old self).allows_correction(number, version, observation, replaced_count)
+  claim if succeeds { @records(old self, number, observation) }
   claim if fails { self == old self }
 
   current = @point(number)
   latest = current.version(replaced_count)
   if not (version is some(named) and 1 <= named <= latest) { fail Rejection.version }
-  is_repeat = current.holds(correction)
+  is_repeat = current.holds(observation)
   if not is_repeat and version != latest { fail Rejection.stale }
 
-  verdict: Verdict = if correction is :sample(measured) { judge(measured) } else { :lost }
-  if not is_repeat { @replace(number, verdict.point()) }
+  verdict: Verdict = if observation is :sample(measured) { judge(measured) } else { :lost }
+  if not is_repeat { @overwrite(number, verdict.point()) }
   verdict
 }
 
-// Setting a point to what it already is succeeds, so that a report can be sent twice. That goes for
-// a light or wide sample too, which saved data may hold.
-fn Survey.set(edit self, number: PointNumber, point: Point, replaced: [Point]) fails Rejection {
+// Sending what a point already holds succeeds, so that a report can be sent twice. That goes for a
+// light or wide sample too, which saved data may hold.
+fn Survey.fill_unless_settled(edit self, number: PointNumber, point: Point, replaced: [Point])
+    fails Rejection {
   proved require if point is :valid(kept) { not kept.measured.is_short() }
 
   current = @point(number)
@@ -199,19 +201,16 @@ fn Survey.set(edit self, number: PointNumber, point: Point, replaced: [Point]) f
   // It may be a late repeat.
   if point.is_settled() and replaced.has(point) { fail Rejection.stale }
   if current.is_settled() { fail Rejection.settled }
-  @replace(number, point)
+  @overwrite(number, point)
 }
 
-// This is the only code that changes a point.
-fn Survey.replace(edit self, number: PointNumber, point: Point) fails Rejection {
+// This is the only code that changes a point. It doesn't spare a settled one, so its callers decide
+// whether the crew may replace that.
+fn Survey.overwrite(edit self, number: PointNumber, point: Point) fails Rejection {
   proved require number <= @points.size
   proved require if point is :valid(kept) { not kept.measured.is_short() }
 
-  if point is :valid(kept) {
-    if kept.is_wide() { fail Rejection.area }
-    if kept.is_light() { fail Rejection.light }
-  }
-
+  if point is :valid(kept) { kept.check_as_new_sample() }
   @points[number - 1] = point
 }
 
@@ -250,17 +249,17 @@ pub spec fn Survey.allows_correction(
   self,
   number: Int,
   version: Int?,
-  correction: Correction,
+  observation: Observation,
   replaced_count: Int,
 ) -> Bool {
   current = @points.get(number - 1) else return false
   named = version else return false
   if replaced_count == 0 and current is :unsampled | :needs_resample { return false }
-  if current.records(correction) { return 1 <= named <= replaced_count + 1 }
-  named == replaced_count + 1 and if correction is :sample(measured) { is_usable(measured) }
+  if current.records(observation) { return 1 <= named <= replaced_count + 1 }
+  named == replaced_count + 1 and if observation is :sample(measured) { is_usable(measured) }
 }
 
-pub spec fn Point.records(self, sent: Correction) -> Bool {
+pub spec fn Point.records(self, sent: Observation) -> Bool {
   :sample(measured) = sent else return self is :lost
   if 100 * measured.core < 90 * measured.depth {
     self is :needs_resample
@@ -269,12 +268,12 @@ pub spec fn Point.records(self, sent: Correction) -> Bool {
   }
 }
 
-pub spec fn Survey.records(self, before: Survey, number: Int, sent: Correction) -> Bool {
+pub spec fn Survey.records(self, before: Survey, number: Int, sent: Observation) -> Bool {
   point = @points.get(number - 1) else return false
   @is_changed_only_at(before, number, point) and point.records(sent)
 }
 
-spec fn Verdict.answers(self, sent: Correction) -> Bool {
+spec fn Verdict.answers(self, sent: Observation) -> Bool {
   :sample(measured) = sent else return self is :lost
   if measured.is_short() {
     self is :resample(shortest_core) and shortest_core == measured.shortest_valid_core()

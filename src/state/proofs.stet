@@ -147,17 +147,17 @@ spec fn State.has_taken(self, report: Report) -> Bool {
       @point_at(report.id, number) is some(:needs_resample | :valid(_) | :lost)
     :sample(number, measured) => @has_held(report.id, number, :sample(measured))
     :mark_lost(number) => @has_held(report.id, number, :lost)
-    :correct(number, version, correction) => {
+    :correct(number, version, observation) => {
       named = version else return false
       current = @point_at(report.id, number) else return false
       latest = @spec_version(report.id, number)
-      1 <= named <= latest and (named < latest or current.records(correction))
+      1 <= named <= latest and (named < latest or current.records(observation))
     }
     :recount(from, to) => from == to or @recounts.row((report.id, from, to)) is not none
   }
 }
 
-spec fn State.has_held(self, id: SurveyId, number: PointNumber, sent: Correction) -> Bool {
+spec fn State.has_held(self, id: SurveyId, number: PointNumber, sent: Observation) -> Bool {
   any version: Size {
     @held(id, number, version) is some(point) and point.records(sent)
   }

@@ -130,9 +130,9 @@ fn State.act_on(edit self, report: Report) -> Outcome {
       @save_point(report.id, number, found)
       :noted(found.progress())
     }
-    :correct(number, version, correction) => {
+    :correct(number, version, observation) => {
       var found = @surveys.get(report.id) else fail Rejection.missing
-      verdict = found.correct(number, version, correction, @replaced_count(report.id, number))
+      verdict = found.correct(number, version, observation, @replaced_count(report.id, number))
       @save_point(report.id, number, found)
       outcome_of(verdict, number, found)
     }
@@ -203,8 +203,8 @@ spec fn State.accepts(self, report: Report) -> Bool {
     :sample(number, measured) =>
       found.allows_sample(number, measured, @replaced_versions(report.id, number))
     :mark_lost(number) => found.allows_lost(number, @replaced_versions(report.id, number))
-    :correct(number, version, correction) =>
-      found.allows_correction(number, version, correction, @spec_replaced_count(report.id, number))
+    :correct(number, version, observation) =>
+      found.allows_correction(number, version, observation, @spec_replaced_count(report.id, number))
     :recount(from, to) => match @recounts.row((report.id, from, to)) {
       some(number) =>
         found.points.size == to and (from == to or number == @recounts.count_in(:under(report.id)))
@@ -225,7 +225,7 @@ spec fn is_recorded(action: Action, earlier: Survey?, later: Survey) -> Bool {
     :open(_) => later == found
     :sample(number, measured) => later.records(found, number, :sample(measured))
     :mark_lost(number) => later.is_changed_only_at(found, number, :lost)
-    :correct(number, _, correction) => later.records(found, number, correction)
+    :correct(number, _, observation) => later.records(found, number, observation)
     :recount(_, to) if to == found.points.size => later == found
     :recount(_, to) => later.is_recount_of(found, to)
   }
