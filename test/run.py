@@ -14,6 +14,8 @@ from concurrent.futures import ThreadPoolExecutor
 PORT = int(os.environ["PORT"])
 DATE = "2027-01-07"
 LARGEST_COURSE = "z" * 64
+MAX_POINTS = 1000
+SMALL_COURSES = 150  # With these, the office's rows take more than one page.
 CREWS = 50
 LONG_HISTORY = 2000
 FEW_FILES = 128  # The server takes only as many connections as it has files for.
@@ -27,11 +29,27 @@ def allow_no_writes(pid=0):
     resource.prlimit(pid, resource.RLIMIT_FSIZE, (0, 0))
 
 
-def start_server(set_limits=None):
-    command = [os.environ["PROGRAM"], "--listen", f"127.0.0.1:{PORT}", "--data", "data"]
-    server = subprocess.Popen(command, stdout=subprocess.PIPE, text=True, preexec_fn=set_limits)
-    assert server.stdout.readline().startswith("listening on "), "the server didn't start"
-    return server
+class Server:
+    """The built program, always on the same data folder."""
+
+    def start(self, set_limits=None):
+        command = [os.environ["PROGRAM"], "--listen", f"127.0.0.1:{PORT}", "--data", "data"]
+        self.process = subprocess.Popen(
+            command, stdout=subprocess.PIPE, text=True, preexec_fn=set_limits
+        )
+        assert self.process.stdout.readline().startswith("listening on "), "the server didn't start"
+
+    def stop(self):
+        self.process.terminate()
+        assert self.process.wait(30) == 0, "the server didn't stop cleanly"
+
+    def kill(self):
+        self.process.kill()
+        self.process.wait()
+
+    def kill_and_restart(self, set_limits=None):
+        self.kill()
+        self.start(set_limits)
 
 
 class Client:
@@ -59,13 +77,29 @@ class Client:
             rows += page
         return rows
 
+    def pull_new(self, old_rows):
+        """Checks that the list still begins with `old_rows`, and returns the rest."""
+        rows = self.pull_all()
+        assert rows[: len(old_rows)] == old_rows
+        return rows[len(old_rows) :]
 
-def run_crew(crew):
-    """Samples this crew's share of the largest course, and returns how often it completed it."""
+
+def on_every_crew(work):
+    """Runs the crews at once, each on its share of the largest course's points."""
+    shares = [range(1 + crew, MAX_POINTS + 1, CREWS) for crew in range(CREWS)]
+    with ThreadPoolExecutor(CREWS) as pool:
+        return list(pool.map(work, shares))
+
+
+# Sampling
+
+
+def sample_points(points):
+    """Samples these points of the largest course, and returns how often that completed it."""
     client = Client()
-    assert client.send(f"OPEN {LARGEST_COURSE} {DATE} 1000").startswith("OK ")
+    assert client.send(f"OPEN {LARGEST_COURSE} {DATE} {MAX_POINTS}").startswith("OK ")
     completions = 0
-    for point in range(1 + crew, 1001, CREWS):
+    for point in points:
         sample = f"SAMPLE {LARGEST_COURSE} {DATE} {point} 100000"
         reply = client.send(f"{sample} 89999 5 0 10000")
         assert reply == f"RESAMPLE point={point} min_core_mm=90000", reply
@@ -81,40 +115,66 @@ def run_crew(crew):
 
 def finish_small_courses():
     client = Client()
-    for course in range(150):
+    for course in range(SMALL_COURSES):
         client.send(f"OPEN {course} {DATE} 1")
         assert client.send(f"LOST {course} {DATE} 1").startswith("COMPLETE ")
 
 
-def correct_share(crew):
-    """Halves the weight at this crew's share of the largest course."""
+def check_sampling(server):
+    """Finishes the largest course and then the small ones, which the later checks go on with."""
+    assert sum(on_every_crew(sample_points)) == 1
+    finish_small_courses()
+    server.kill_and_restart()
+
+    rows = Client().pull_all()
+    assert [row.split()[0] for row in rows] == [f"number={n + 1}" for n in range(1 + SMALL_COURSES)]
+    assert rows[0] == (
+        f"number=1 course={LARGEST_COURSE} date={DATE} "
+        f"depth_mm=100000.0 water_mm=100000.0 density_kg_m3=1000 valid={MAX_POINTS} lost=0"
+    ), rows[0]
+
+
+# Corrections
+
+
+def correct_points(points):
+    """Halves the weight at these points of the largest course."""
     client = Client()
-    for point in range(1 + crew, 1001, CREWS):
+    for point in points:
         reply = client.send(f"CORRECT {LARGEST_COURSE} {DATE} {point} 1 100000 90000 500000 0 10000")
         assert reply.startswith("COMPLETE ") and reply.endswith(" point_water_mm=50000.0"), reply
 
 
 def make_long_history():
-    """Gives one point many versions, each with its own number as the tare."""
+    """Gives the first small course's point many versions, each with its own number as the tare."""
     client = Client()
     for version in range(2, LONG_HISTORY + 1):
         reply = client.send(f"CORRECT 0 {DATE} 1 {version - 1} 0 0 {version} {version} 1")
         assert reply.startswith("COMPLETE "), reply
 
 
-def check_corrections(office, old_rows):
-    rows = office.pull_all()
-    assert rows[:151] == old_rows and len(rows) == 151 + 1000 + LONG_HISTORY - 1
+def check_corrections(server):
+    """Takes each point of the largest course to version 2, and a small course's much further."""
+    old_rows = Client().pull_all()
+    on_every_crew(correct_points)
+    make_long_history()
+    server.kill_and_restart()
+
+    office = Client()
+    new_rows = office.pull_new(old_rows)
+    assert len(new_rows) == MAX_POINTS + LONG_HISTORY - 1
 
     # Each correction to the largest course took 50 mm off its mean, in whatever order they came.
-    for done, row in enumerate(rows[151:1151], 1):
+    previous = 1
+    for done, row in enumerate(new_rows[:MAX_POINTS], 1):
         assert f" water_mm={100000 - 50 * done}.0 " in row, row
-        assert row.endswith(f" replaces={150 + done if done > 1 else 1}"), row
+        assert row.endswith(f" replaces={previous}"), row
+        previous = len(old_rows) + done
 
     assert office.list_rows(f"POINTS {LARGEST_COURSE} {DATE}") == [
         f"point={point} version=2 state=valid depth_mm=100000 core_mm=90000 weight_g=500000 "
         "tare_g=0 area_mm2=10000 water_mm=50000.0 density_kg_m3=500"
-        for point in range(1, 1001)
+        for point in range(1, MAX_POINTS + 1)
     ]
     assert office.list_rows(f"HISTORY 0 {DATE} 1") == ["point=1 version=1 state=lost"] + [
         f"point=1 version={version} state=valid depth_mm=0 core_mm=0 weight_g={version} "
@@ -124,9 +184,12 @@ def check_corrections(office, old_rows):
     assert office.send(f"LOST 0 {DATE} 1").startswith("ERR stale ")
 
 
+# Recounts
+
+
 def drop_points(client):
     """Takes the largest course down to one point, by marking each other one lost and dropping it."""
-    for count in range(999, 0, -1):
+    for count in reversed(range(1, MAX_POINTS)):
         recount = f"RECOUNT {LARGEST_COURSE} {DATE} {count + 1} {count}"
         assert client.send(recount).startswith("ERR sampled ")
         client.send(f"CORRECT {LARGEST_COURSE} {DATE} {count + 1} 2 LOST")
@@ -134,22 +197,34 @@ def drop_points(client):
         assert reply.startswith("COMPLETE ") and reply.endswith(f" valid={count} lost=0"), reply
 
 
-def check_recounts(office, old_rows, old_points):
-    rows = office.pull_all()
-    assert rows[: len(old_rows)] == old_rows
-    assert [row.split()[6:8] for row in rows[len(old_rows) :]] == [
-        [f"valid={count}", f"lost={lost}"] for count in range(999, 0, -1) for lost in (1, 0)
-    ]
-    lost_points = [f"point={point} version=3 state=lost" for point in range(2, 1001)]
-    assert office.list_rows(f"POINTS {LARGEST_COURSE} {DATE}") == old_points[:1]
-    assert office.list_rows(f"HISTORY {LARGEST_COURSE} {DATE} 1000")[1:] == [
-        old_points[-1],
-        lost_points[-1],
-    ]
+def check_recounts(server):
+    """Drops all but one point of the largest course, and brings them back."""
+    largest = f"{LARGEST_COURSE} {DATE}"
+    office = Client()
+    old_rows = office.pull_all()
+    old_points = office.list_rows(f"POINTS {largest}")
+    drop_points(office)
+    server.kill_and_restart()
 
-    assert office.send(f"RECOUNT {LARGEST_COURSE} {DATE} 1 1000").endswith(" valid=1 lost=999")
-    assert office.send(f"RECOUNT {LARGEST_COURSE} {DATE} 1000 999").startswith("ERR conflict ")
-    assert office.list_rows(f"POINTS {LARGEST_COURSE} {DATE}") == old_points[:1] + lost_points
+    office = Client()
+    assert [row.split()[6:8] for row in office.pull_new(old_rows)] == [
+        [f"valid={count}", f"lost={lost}"]
+        for count in reversed(range(1, MAX_POINTS))
+        for lost in (1, 0)
+    ]
+    lost_points = [f"point={point} version=3 state=lost" for point in range(2, MAX_POINTS + 1)]
+    assert office.list_rows(f"POINTS {largest}") == old_points[:1]
+    history = office.list_rows(f"HISTORY {largest} {MAX_POINTS}")
+    assert history[1:] == [old_points[-1], lost_points[-1]]
+
+    reply = office.send(f"RECOUNT {largest} 1 {MAX_POINTS}")
+    assert reply.endswith(f" valid=1 lost={len(lost_points)}"), reply
+    reply = office.send(f"RECOUNT {largest} {MAX_POINTS} {MAX_POINTS - 1}")
+    assert reply.startswith("ERR conflict "), reply
+    assert office.list_rows(f"POINTS {largest}") == old_points[:1] + lost_points
+
+
+# Running out of connections, and of room
 
 
 def fill_with_crews():
@@ -166,7 +241,8 @@ def fill_with_crews():
     raise AssertionError("no crew was turned away")
 
 
-def check_busy():
+def check_busy(server):
+    server.kill_and_restart(allow_few_files)
     crews, refused_course = fill_with_crews()
     assert len(crews) > 1
 
@@ -183,7 +259,13 @@ def check_busy():
     assert reply == "OK unsampled=1 resample=-", reply
 
 
-def check_full_disk():
+def check_full_disk(server):
+    """Fills the disk, and then repeats the largest course's corrected point 1 after a restart."""
+    assert Client().send(f"OPEN utah {DATE} 1").startswith("OK ")
+    allow_no_writes(server.process.pid)
+    assert Client().send(f"OPEN alta {DATE} 1").startswith("ERR full ")
+    server.kill_and_restart(allow_no_writes)
+
     client = Client()
     repeat = f"SAMPLE {LARGEST_COURSE} {DATE} 1 100000 90000 500000 0 10000"
     status = client.send(f"STATUS {LARGEST_COURSE} {DATE}")
@@ -193,53 +275,20 @@ def check_full_disk():
     assert client.send(f"OPEN alta {DATE} 1").startswith("ERR full ")
 
 
-server = start_server()
-try:
-    with ThreadPoolExecutor(CREWS) as pool:
-        assert sum(pool.map(run_crew, range(CREWS))) == 1
-    finish_small_courses()
+def main():
+    """The checks share one data folder, so that each restart has more to read than the last."""
+    server = Server()
+    server.start()
+    try:
+        check_sampling(server)
+        check_corrections(server)
+        check_recounts(server)
+        check_busy(server)
+        server.stop()
+        server.start()
+        check_full_disk(server)
+    finally:
+        server.kill()
 
-    server.kill()
-    server.wait()
-    server = start_server()
-    rows = Client().pull_all()
-    assert [row.split()[0] for row in rows] == [f"number={n}" for n in range(1, 152)]
-    assert rows[0] == (
-        f"number=1 course={LARGEST_COURSE} date={DATE} "
-        "depth_mm=100000.0 water_mm=100000.0 density_kg_m3=1000 valid=1000 lost=0"
-    ), rows[0]
 
-    with ThreadPoolExecutor(CREWS) as pool:
-        list(pool.map(correct_share, range(CREWS)))
-    make_long_history()
-
-    server.kill()
-    server.wait()
-    server = start_server()
-    office = Client()
-    check_corrections(office, rows)
-
-    rows = office.pull_all()
-    points = office.list_rows(f"POINTS {LARGEST_COURSE} {DATE}")
-    drop_points(office)
-
-    server.kill()
-    server.wait()
-    server = start_server(allow_few_files)
-    office = Client()
-    check_recounts(office, rows, points)
-    check_busy()
-
-    server.terminate()
-    assert server.wait(30) == 0, "the server didn't stop cleanly"
-
-    server = start_server()
-    assert Client().send(f"OPEN utah {DATE} 1").startswith("OK ")
-    allow_no_writes(server.pid)
-    assert Client().send(f"OPEN alta {DATE} 1").startswith("ERR full ")
-    server.kill()
-    server.wait()
-    server = start_server(allow_no_writes)
-    check_full_disk()
-finally:
-    server.kill()
+main()
