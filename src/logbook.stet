@@ -12,41 +12,35 @@ pub type Logbook { logged_rows: Size }
 // The rows that are already there were an earlier run's to log.
 pub fn Logbook.new(state: State) -> Logbook { Logbook { logged_rows: state.row_count() } }
 
-// Logs what came of a report. `outcome` is none if it was refused, and `before` and `after` are
-// what was saved on either side of it.
-pub fn Logbook.record(edit self, report: Report, outcome: Outcome?, before: State, after: State) {
-  for event in @events(report, outcome, before, after) { log(event) }
-  @logged_rows = after.row_count()
-}
-
-type Event = amended(SurveyId, Amendment) | resample_requested(SurveyId, point: Int) | listed(Row)
-
-// Changes go by what's saved, so a repeat doesn't log them again. A resample request goes by what
-// the crew was told, so a repeat does.
-fn Logbook.events(
-  self,
+// Logs what came of a report. `outcome` is none if it was refused, and `earlier` is what
+// `amendment_for` gave before it was handled.
+pub fn Logbook.record(
+  edit self,
+  state: State,
   report: Report,
   outcome: Outcome?,
-  before: State,
-  after: State,
-) -> List<Event> {
-  var events = List<Event>()
-  if after.amendment_since(before, report) is some(made) { events.push(:amended(report.id, made)) }
-  if outcome is some(:resample(point, _)) { events.push(:resample_requested(report.id, point)) }
+  earlier: Amendment?,
+) {
+  // Changes go by what's saved, so a repeat doesn't log them again.
+  if state.amendment_for(report) is some(amendment) and amendment != earlier {
+    log_amendment(report.id, amendment)
+  }
 
-  rows = after.rows_after(@logged_rows) catch _ { panic("no row is ever removed") }
-  for row in rows { events.push(:listed(row)) }
-  events
+  // This goes by what the crew was told, so a repeat does.
+  if outcome is some(:resample(point, _)) {
+    log_survey("resample requested", report.id, [("point", point)])
+  }
+
+  rows = state.rows_after(@logged_rows) catch _ { panic("no row is ever removed") }
+  for row in rows { log_row(row) }
+  @logged_rows += rows.size
 }
 
-fn log(event: Event) {
-  match event {
-    :amended(id, :corrected(point, version)) =>
+fn log_amendment(id: SurveyId, amendment: Amendment) {
+  match amendment {
+    :corrected(point, version) =>
       log_survey("point corrected", id, [("point", point), ("version", version)])
-    :amended(id, :recounted(from, to)) =>
-      log_survey("survey recounted", id, [("old", from), ("new", to)])
-    :resample_requested(id, point) => log_survey("resample requested", id, [("point", point)])
-    :listed(row) => log_row(row)
+    :recounted(from, to) => log_survey("survey recounted", id, [("old", from), ("new", to)])
   }
 }
 

@@ -26,12 +26,12 @@ pub fn serve() {
   // What was read at startup may never have been synced. The store accepts no report until it is.
   var is_synced = false
   mailbox.serve(Reports, report => {
-    before = database.state()  // It's held through the save, for the log to compare with.
+    earlier = database.state().amendment_for(report)
     answer = handle(report, is_synced)
     outcome = if answer is :accepted(acknowledged) { some(acknowledged) } else { none }
     if outcome is not none { is_synced = true }
 
-    log.record(report, outcome, before, database.state())
+    log.record(database.state(), report, outcome, earlier)
     answer
   })
 }

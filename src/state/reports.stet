@@ -177,20 +177,16 @@ pub type Amendment =
   | corrected(point: PointNumber, version: Int)
   | recounted(from: PointCount, to: PointCount)
 
-// What this report has amended since an earlier state. That's none for a repeat or a refusal.
-pub fn State.amendment_since(self, before: State, report: Report) -> Amendment? {
+// The saved amendment that this report would be a repeat of, or would follow: its point's latest
+// correction, or that very recount. The answer changes just when the report amends something.
+pub fn State.amendment_for(self, report: Report) -> Amendment? {
   match report.action {
     :correct(point, _, _) => {
       replaced = @replaced_count(report.id, point)
-      if replaced == before.replaced_count(report.id, point) { return none }
-      :corrected(point, replaced + 1)
+      if replaced > 0 { :corrected(point, replaced + 1) } else { none }
     }
-    :recount(from, to) => {
-      key = (report.id, from, to)
-      if before.recounts.has(key) or not @recounts.has(key) { return none }
-      :recounted(from, to)
-    }
-    :open(_) | :sample(..) | :mark_lost(_) => none
+    :recount(from, to) if @recounts.has((report.id, from, to)) => :recounted(from, to)
+    :recount(..) | :open(_) | :sample(..) | :mark_lost(_) => none
   }
 }
 
