@@ -1,7 +1,7 @@
 // Runs the real main on a simulated network, disk and clock. The tests that use it are in scenes/,
 // by topic.
 import server/scenarios { checkpoint, send_sigterm }
-import ./scenes/helpers { send }
+import ./scenes/helpers { expect_session, send }
 
 with scenarios
 
@@ -10,6 +10,14 @@ pub fn with_server(saved: [(Str, [u8])] = [], scene: fn()) {
   paths = saved.map(((name, _)) => "data/{name}")
   files = List.filled_by(saved.size, i => (paths[i][..], saved[i].1))
   scenarios.run(main, settings: ["--listen", "127.0.0.1:8090"], files: files, scene)
+}
+
+const readme: Str = embed "../README.md"
+
+test "README.md's first survey runs as shown" {
+  after_prompt = readme.cut_text("\n    > ").1 else panic("README.md has a session")
+  indented = after_prompt.cut_text("\n\n").0
+  with_server(() => expect_session("> {indented.replace("\n    ", "\n")}"))
 }
 
 test "a shutdown doesn't wait for an idle crew" {
