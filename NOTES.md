@@ -27,8 +27,8 @@ These are the ones that neither SPEC.md nor README.md gives.
   its survey, and `ERR area` for over 10,000 mm2 and `ERR light` come last, in that order. In between,
   `SAMPLE` checks for impossible numbers before it looks at its point, and `CORRECT` checks its point,
   its version and then its numbers. A version that isn't a number is just a wrong version.
-- At a valid or lost point, a short core gets `ERR settled`. So does any other `SAMPLE` or `LOST` that's
-  possible, and that the point has never held.
+- At a valid or lost point, a `SAMPLE` or `LOST` that the point has never held gets `ERR settled`,
+  unless its numbers are impossible. So does any `SAMPLE` with a short core.
 - A short core makes a version only by `CORRECT`, and only at a valid or lost point.
 - Bare ground (no depth, no core, and a weight equal to the tare) is a valid point. It counts as zero
   in the averages, and its density is a dash.

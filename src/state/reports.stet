@@ -177,8 +177,8 @@ pub type Amendment =
   | corrected(point: PointNumber, version: Int)
   | recounted(from: PointCount, to: PointCount)
 
-// The saved amendment that this report would be a repeat of, or would follow: its point's latest
-// correction, or that very recount. The answer changes just when the report amends something.
+// For a correction, returns the latest that's saved at its point. For a recount, returns that very
+// one if it's saved. So handling the report changes the answer just when it amends something.
 pub fn State.amendment_for(self, report: Report) -> Amendment? {
   match report.action {
     :correct(point, _, _) => {
